@@ -1,0 +1,21 @@
+# Notes
+
+## Open questions about the spec
+- **Is a "whole-number slope" one whole number, or a whole rise over a whole run?** Both are
+  accepted. With one number alone, the ant could never head left or straight up.
+- **What is a twist when the edges aren't opposite, as in right glued to top?** It's taken as with
+  real paper. A plain seam joins front to front and a twisted one joins front to back, whichever
+  edges they are. So the mirroring seams are exactly the twisted ones.
+- **Does a corner stop the ant even where four corners lie flat around it?** Yes, since the spec
+  makes no exception.
+- **May the ant start on an edge, or an edge be glued to itself?** Both are refused. A point on a
+  seam belongs to two sheets, and folding an edge in half would make a corner in its middle.
+
+## Rules that must always hold
+1. The ant reappears at exactly the point that is glued to the one where it left. Nothing is rounded.
+2. The ant is mirrored exactly when it has crossed an odd number of twisted seams.
+3. The path closes the first time that position, heading and handedness all repeat, and never before.
+4. A corner or a free edge always stops the ant, and I'm told which one it was.
+5. In the unrolled view, the trail is one straight line.
+6. The surface gets its right name, however I cut it into sheets.
+7. The picture never overwrites my description.
