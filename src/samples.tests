@@ -1,0 +1,33 @@
+// Generated inputs that the tests of several modules share.
+import ./paper { Edge, Paper }
+import ./square { Side }
+
+pub type SheetCount = Int where 1 <= it <= 5
+
+// Each pick chooses among the edges that are still free, so that closed surfaces come up often.
+pub data Gluing { first_pick: u8, second_pick: u8, is_twisted: Bool }
+pub data PaperPlan { sheet_count: SheetCount, gluings: [Gluing; 10], seams_left_out: LeftOut }
+pub type LeftOut = Int where 0 <= it <= 6
+
+pub fn PaperPlan.build(self) -> Paper {
+  var built = Paper.new(List.filled_by(@sheet_count, sheet => "S{sheet}"))
+  var free = built.edges()
+  for gluing in @gluings {
+    if free.size <= 2 * @seams_left_out { break }
+    first = free.remove(Int(gluing.first_pick) % free.size)
+    second = free.remove(Int(gluing.second_pick) % free.size)
+    built.glue(first, second, gluing.is_twisted)
+  }
+
+  built
+}
+
+// Each seam is two sides of the sheet, and whether it's twisted.
+pub fn one_sheet(seams: [(Side, Side, Bool)]) -> Paper {
+  var built = Paper.new(["A"])
+  for (first, second, is_twisted) in seams {
+    built.glue(Edge { sheet: 0, side: first }, Edge { sheet: 0, side: second }, is_twisted)
+  }
+
+  built
+}
