@@ -1,4 +1,6 @@
 // Generated inputs that the tests of several modules share.
+import ./ant { Ant, Heading }
+import ./fraction { Fraction }
 import ./paper { Edge, Paper }
 import ./square { Side }
 
@@ -30,4 +32,14 @@ pub fn one_sheet(seams: [(Side, Side, Bool)]) -> Paper {
   }
 
   built
+}
+
+// An ant on the first sheet. Each pair is the top and the bottom of a fraction.
+pub fn ant_at(x: (Int, Int), y: (Int, Int), slope: (Int, Int)) -> Ant {
+  Ant.place(
+    0,
+    Fraction { numerator: x.0, denominator: x.1 },
+    Fraction { numerator: y.0, denominator: y.1 },
+    Heading { rise: slope.0, run: slope.1 },
+  ) else panic("a test's numbers are small")
 }
