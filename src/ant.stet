@@ -100,6 +100,46 @@ pub fn Ant.advanced(self, steps: Int) -> Ant {
   Ant { ..self, x: @x.advanced(steps), y: @y.advanced(steps) }
 }
 
+// Position, heading and handedness are all the same, whatever the denominators are.
+pub spec fn Ant.repeats(self, other: Ant) -> Bool {
+  @sheet == other.sheet
+    and @x.at.equals(other.x.at)
+    and @y.at.equals(other.y.at)
+    and @x.pace == other.x.pace
+    and @y.pace == other.y.pace
+    and @is_mirrored == other.is_mirrored
+}
+
+// Returns how soon the ant repeats `other`, or none if it doesn't before it leaves the sheet.
+pub fn Ant.steps_to_repeat(self, other: Ant) -> Int? {
+  proved require @x.resolution() == other.x.resolution()
+  claim if result is some(steps) {
+    0 < steps <= @steps_to_edge() and @advanced(steps).repeats(other)
+  }
+
+  claim every steps in 1..=@steps_to_edge() {
+    if @advanced(steps).repeats(other) { result == steps }
+  }
+
+  prove every steps in 1..=@steps_to_edge() {
+    if @advanced(steps).repeats(other) { @advanced(steps) == other }
+  } by {
+    repeating_ants_are_equal(@advanced(steps), other)
+  }
+
+  steps = max(
+    (other.x.at.numerator - @x.at.numerator).abs(),
+    (other.y.at.numerator - @y.at.numerator).abs(),
+  )
+  if 0 < steps <= @steps_to_edge() and @advanced(steps) == other { steps } else { none }
+}
+
+// Within one walk, the same heading means the same denominators, so `==` finds every repeat.
+proof fn repeating_ants_are_equal(first: Ant, second: Ant) {
+  require first.x.resolution() == second.x.resolution()
+  claim if first.repeats(second) { first == second }
+}
+
 // The ant as it reappears on the other edge of the seam at `side`.
 pub fn Ant.crossed(self, side: Side, seam: Seam) -> Ant {
   require @is_on(side)

@@ -43,3 +43,14 @@ pub fn ant_at(x: (Int, Int), y: (Int, Int), slope: (Int, Int)) -> Ant {
     Heading { rise: slope.0, run: slope.1 },
   ) else panic("a test's numbers are small")
 }
+
+// A start cuts each side into two parts of these relative lengths.
+pub type Part = Int where 1 <= it <= 7
+pub type SmallPace = Int where -5 <= it <= 5
+
+pub data AntPlan { x: (Part, Part), y: (Part, Part), rise: SmallPace, run: SmallPace }
+  where rise != 0 or run != 0
+
+pub fn AntPlan.build(self) -> Ant {
+  ant_at((@x.0, @x.0 + @x.1), (@y.0, @y.0 + @y.1), (@rise, @run))
+}

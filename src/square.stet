@@ -9,11 +9,11 @@ pub table Side | is_vertical: Bool | is_far: Bool | runs_counterclockwise: Bool 
   top          | false             | true         | false
 }
 
-pub table Corner | words: Str {
-  bottom_left    | "bottom left"
-  bottom_right   | "bottom right"
-  top_left       | "top left"
-  top_right      | "top right"
+pub table Corner | horizontal_side: Side | vertical_side: Side {
+  bottom_left    | :bottom               | :left
+  bottom_right   | :bottom               | :right
+  top_left       | :top                  | :left
+  top_right      | :top                  | :right
 }
 
 // The corner that places along a side are measured from, and then the other one.

@@ -1,0 +1,129 @@
+// Follows the ant from seam to seam, until its path closes or something stops it.
+//
+// Every walk ends. The ant has finitely many states and each crossing can be undone, so if nothing
+// stops it, the first state to come round again is the one that it started in.
+import ./ant { Ant }
+import ./paper { Edge, Paper, Seam }
+import ./square { Corner, Side }
+
+// One straight stretch across one sheet.
+pub data Leg { start: Ant, end: Ant, outcome: Outcome }
+
+pub type Outcome = crosses(Crossing) | ends(Ending)
+pub type Ending = closed | corner(Corner) | free_edge(Side)
+
+// The ant leaves by `side`, and reappears as `arrival`.
+pub data Crossing { side: Side, seam: Seam, arrival: Ant }
+
+spec fn is_only_on(ant: Ant, side: Side) -> Bool {
+  ant.is_on(side) and ant.along(side).at.is_inside()
+}
+
+fn is_at(ant: Ant, corner: Corner) -> Bool {
+  ant.is_on(corner.horizontal_side) and ant.is_on(corner.vertical_side)
+}
+
+// The rules for a leg of a walk that began as `home`.
+pub spec fn Leg.is_right(self, paper: Paper, home: Ant) -> Bool {
+  reaches_edge = @end == @start.advanced(@start.steps_to_edge())
+    and every steps in 1..=@start.steps_to_edge() { not @start.advanced(steps).repeats(home) }
+
+  match @outcome {
+    :ends(:closed) => @end.repeats(home)
+      and any steps in 1..=@start.steps_to_edge() { @end == @start.advanced(steps) }
+    :ends(:corner(corner)) => reaches_edge and is_at(@end, corner)
+    :ends(:free_edge(side)) => reaches_edge
+      and is_only_on(@end, side)
+      and paper.seam_at(Edge { sheet: @end.sheet, side }) is none
+    :crosses(crossing) => reaches_edge
+      and is_only_on(@end, crossing.side)
+      and paper.seam_at(Edge { sheet: @end.sheet, side: crossing.side }) == crossing.seam
+      and crossing.arrival == @end.crossed(crossing.side, crossing.seam)
+  }
+}
+
+fn leg_from(start: Ant, paper: Paper, home: Ant) -> Leg {
+  proved require start.x.resolution() == home.x.resolution()
+  claim result.start == start and result.is_right(paper, home)
+
+  if start.steps_to_repeat(home) is some(steps) {
+    return Leg { start, end: start.advanced(steps), outcome: :ends(:closed) }
+  }
+
+  end = start.advanced(start.steps_to_edge())
+  Leg { start, end, outcome: outcome_at_edge(end, paper) }
+}
+
+fn outcome_at_edge(ant: Ant, paper: Paper) -> Outcome {
+  if Corner.all.first_where(each => is_at(ant, each)) is some(corner) {
+    return :ends(:corner(corner))
+  }
+
+  side = Side.all.first_where(each => ant.is_on(each)) else panic("the ant has reached an edge")
+  seam = paper.seam_at(Edge { sheet: ant.sheet, side }) else return :ends(:free_edge(side))
+  :crosses(Crossing { side, seam, arrival: ant.crossed(side, seam) })
+}
+
+// A walk in progress. It keeps no legs, so a long one takes no more memory than a short one.
+pub type Walk {
+  pub readonly home: Ant,
+  pub readonly ant: Ant,
+  pub readonly crossings: Int = 0,
+  pub readonly twisted_crossings: Int = 0,
+  pub readonly ending: Ending? = none,
+}
+  claim 0 <= @twisted_crossings <= @crossings
+  claim (@ant.is_mirrored != @home.is_mirrored) == (@twisted_crossings % 2 == 1)
+  claim if @ending is some(:closed) { @ant.repeats(@home) and @twisted_crossings % 2 == 0 }
+  claim @ant.x.resolution() == @home.x.resolution()
+
+pub fn Walk.new(home: Ant) -> Walk {
+  require home.x.at.is_inside(), home.y.at.is_inside()
+  claim result.home == home
+    and result.ant == home
+    and result.crossings == 0
+    and result.ending is none
+
+  Walk { home, ant: home }
+}
+
+pub fn Walk.next_leg(edit self, paper: Paper) -> Leg? {
+  claim @home == old @home
+  claim (result is none) == (old @ending is not none)
+  claim if result is none { self == old self }
+  claim if result is some(leg) { leg.start == old @ant and leg.is_right(paper, @home) }
+  claim if result is some(leg) {
+    match leg.outcome {
+      :ends(ending) => self == Walk { ..old self, ant: leg.end, ending }
+      :crosses(crossing) => @ant == crossing.arrival
+        and @ending is none
+        and @crossings == old @crossings + 1
+        and @twisted_crossings
+          == old @twisted_crossings + if crossing.seam.is_twisted { 1 } else { 0 }
+    }
+  }
+
+  if @ending is not none { return none }
+
+  leg = leg_from(@ant, paper, @home)
+  match leg.outcome {
+    :ends(ending) => {
+      @ant = leg.end
+      @ending = ending
+    }
+    :crosses(crossing) => {
+      @ant = crossing.arrival
+      @crossings += 1
+      if crossing.seam.is_twisted { @twisted_crossings += 1 }
+    }
+  }
+
+  leg
+}
+
+// Walks to the end, and returns the legs that were left.
+pub fn Walk.finish(edit self, paper: Paper) -> List<Leg> {
+  var legs = List<Leg>()
+  while @next_leg(paper) is some(leg) { legs.push(leg) }
+  legs
+}

@@ -1,0 +1,42 @@
+import ./samples { AntPlan, PaperPlan, ant_at, one_sheet }
+
+fn finished(paper: Paper, home: Ant) -> Walk {
+  var walk = Walk.new(home)
+  _ = walk.finish(paper)
+  walk
+}
+
+test "on a doughnut, the path closes after rise + run crossings, in lowest terms" {
+  doughnut = one_sheet([(:left, :right, false), (:top, :bottom, false)])
+  walk = finished(doughnut, ant_at((1, 2), (1, 5), each((2, 3), (4, 6), (-3, 2))))
+  expect walk.ending == :closed and walk.crossings == 5
+}
+
+test "down the middle of a one-sided band, one lap repeats all but the handedness" {
+  walk = finished(one_sheet([(:left, :right, true)]), ant_at((1, 2), (1, 2), (0, 1)))
+  expect walk.ending == :closed and walk.twisted_crossings == 2
+}
+
+test "a free edge stops the ant" {
+  walk = finished(one_sheet([(:left, :right, false)]), ant_at((1, 2), (1, 4), (1, 3)))
+  expect walk.ending == :free_edge(:top) and walk.crossings == 2
+  expect "{walk.ant.x.at}" == "3/4"
+}
+
+test "a corner stops the ant, whether its edges are glued or free" {
+  paper = each(one_sheet([]), one_sheet([(:left, :right, false), (:top, :bottom, false)]))
+  expect finished(paper, ant_at((1, 3), (2, 3), (-1, 1))).ending == :corner(:bottom_right)
+}
+
+test "missing a corner by less than a float can tell is still a miss" {
+  doughnut = one_sheet([(:left, :right, false), (:top, :bottom, false)])
+  nearly_half = (500_000_000_000_000_001, 1_000_000_000_000_000_000)
+  expect finished(doughnut, ant_at((1, 2), nearly_half, (1, 1))).ending == :closed
+}
+
+// After each whole rise and run, the ant is at its starting place on one of the sheets, in one of
+// the 8 ways that a square can lie.
+test "every walk ends, within 8 laps for each sheet" (paper_plan: PaperPlan, ant_plan: AntPlan) {
+  walk = finished(paper_plan.build(), ant_plan.build())
+  expect walk.crossings <= 8 * paper_plan.sheet_count * (ant_plan.rise.abs() + ant_plan.run.abs())
+}
