@@ -1,0 +1,141 @@
+// Reads the teacher's description, whose lines may come in any order:
+//
+//     sheets A B
+//     glue A.right B.left
+//     glue B.right A.left twist  # This is a comment.
+//     ant A at 1/2 1/3 slope 2/3
+import ./ant { Ant, Heading, Pace }
+import ./fraction { Fraction }
+import ./paper { Edge, Paper }
+import ./square { Side }
+
+// `rows` has the sheets of each `sheets` line, which are drawn side by side.
+pub data Scene { paper: Paper, rows: List<List<Size>>, ant: Ant }
+
+pub data SceneError { line_number: Int? = none, message: Text }
+
+data Line { number: Int, words: List<Str> }
+type SheetNumbers = Map<Text, Size>
+
+pub fn parse(text: Str) -> Scene {
+  claim if succeeds {
+    result.ant.x.at.is_inside() and result.ant.y.at.is_inside() and not result.ant.is_mirrored
+  }
+
+  lines = lines_of(text)
+  var sheets: SheetNumbers = Map(), rows = List<List<Size>>()
+  for line in lines {
+    if line.words[0] == "sheets" { rows.push(line.add_sheets(edit sheets)) }
+  }
+
+  var paper = Paper.new(sheets.keys())
+  for line in lines {
+    if line.words[0] == "glue" { line.add_seam(sheets, edit paper) }
+  }
+
+  ant_lines = lines.filter(line => line.words[0] == "ant")
+  if ant_lines.get(1) is some(second) { fail second.error("there can only be one ant") }
+  ant_line = ant_lines.first() else fail SceneError { message: "there's no ant. {ant_hint}" }
+  Scene { paper, rows, ant: ant_line.ant(sheets) }
+}
+
+const ant_hint = "Write a line like: ant A at 1/2 1/3 slope 2"
+
+// The lines that say something, without their comments.
+fn lines_of(text: Str) -> List<Line> {
+  var lines = List<Line>()
+  for index, written in text.trim_prefix("\u{feff}").lines() {
+    line = Line { number: index + 1, words: written.cut('#').0.words().list() }
+    keyword = line.words.first() else continue
+    if keyword is not "sheets" | "glue" | "ant" {
+      fail line.error("a line begins with sheets, glue or ant, and not '{keyword}'")
+    }
+
+    lines.push(line)
+  }
+
+  lines
+}
+
+fn Line.error(self, take message: Text) -> SceneError {
+  SceneError { line_number: @number, message }
+}
+
+fn Line.add_sheets(self, edit sheets: SheetNumbers) -> List<Size> {
+  if @words.size == 1 {
+    fail @error("no sheet is named. Write a line like: sheets A B")
+  }
+
+  var row = List<Size>()
+  for name in @words[1..] {
+    if name.has('.') or name.chars.any(character => character.is_unsafe_to_print()) {
+      fail @error("a sheet's name can't have a dot or a control character in it")
+    }
+
+    if sheets.has(name) { fail @error("there's already a sheet named '{name}'") }
+    number = sheets.size
+    sheets[name] = number
+    row.push(number)
+  }
+
+  row
+}
+
+fn Line.add_seam(self, sheets: SheetNumbers, edit paper: Paper) {
+  (first, second, is_twisted) = match @words[1..] {
+    [first, second] => (first, second, false)
+    [first, second, "twist"] => (first, second, true)
+    else =>
+      fail @error("expected two edges, and then twist or nothing, as in: glue A.right A.left twist")
+  }
+
+  edges = (@edge(first, sheets), @edge(second, sheets))
+  paper.glue(edges.0, edges.1, is_twisted) catch problem {
+    fail @error(match problem {
+      :same_edge => "{first} can't be glued to itself"
+      :already_glued(edge) => "{paper.edge_name(edge)} is already glued"
+    })
+  }
+}
+
+fn Line.ant(self, sheets: SheetNumbers) -> Ant {
+  [_, name, "at", x, y, "slope", slope] = @words else fail @error("can't read the ant. {ant_hint}")
+  Ant.place(@sheet(name, sheets), @coordinate(x), @coordinate(y), @heading(slope))
+    else fail @error("these numbers are too large to follow exactly. Use a simpler place or slope")
+}
+
+fn Line.sheet(self, name: Str, sheets: SheetNumbers) -> Size {
+  sheets.get(name) else fail @error("no sheets line names '{name}'")
+}
+
+fn Line.edge(self, word: Str, sheets: SheetNumbers) -> Edge {
+  if word.cut('.') is (name, some(side_name)) and Side.from_name(side_name) is some(side) {
+    return Edge { sheet: @sheet(name, sheets), side }
+  }
+
+  fail @error("'{word}' isn't an edge, such as A.left, A.right, A.top or A.bottom")
+}
+
+fn Line.coordinate(self, word: Str) -> Fraction {
+  if parse_ratio(word) is some((numerator, denominator)) and 0 < numerator < denominator {
+    return Fraction { numerator, denominator }
+  }
+
+  fail @error(
+    "the ant starts inside a sheet, so '{word}' has to be a fraction between 0 and 1, such as 1/3"
+  )
+}
+
+fn Line.heading(self, word: Str) -> Heading {
+  (rise, run) = parse_ratio(word) else fail @error(
+    "'{word}' isn't a slope. Write a whole number such as 2, or rise/run such as -2/3"
+  )
+  if rise == 0 and run == 0 { fail @error("a slope of 0/0 doesn't point anywhere") }
+  Heading { rise, run }
+}
+
+// Reads "2/3", or "2" as 2/1. Each number keeps its own sign.
+fn parse_ratio(word: Str) -> (Pace, Pace)? {
+  (top, bottom) = word.cut('/')
+  (try Pace.of(try top.to_int()), try Pace.of(try (bottom else "1").to_int()))
+}

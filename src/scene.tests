@@ -1,0 +1,69 @@
+import ./samples { AntPlan, PaperPlan, ant_at }
+
+test "lines come in any order, with comments, blank lines and what Windows adds" {
+  scene = parse(
+    "\u{feff}ant A at 1/2 1/3 slope -2 # go\r\n\r\nglue C.top A.left twist\r\nsheets A B\r\n\tsheets C"
+  )
+  expect scene.paper.names == ["A", "B", "C"]
+  expect scene.rows == [[0, 1], [2]]
+  expect scene.ant == ant_at((1, 2), (1, 3), (-2, 1))
+  expect scene.paper.seam_at(Edge { sheet: 0, side: :left })?.is_twisted == true
+}
+
+test "what's written is what's read" (paper_plan: PaperPlan, ant_plan: AntPlan) {
+  (paper, ant) = (paper_plan.build(), ant_plan.build())
+  var text = "sheets {paper.names.join(" ")}\n", written = Set<Size>()
+  for edge in paper.edges() {
+    if paper.seam_at(edge) is some(seam) and written.add(seam.number) {
+      twist = if seam.is_twisted { "twist" } else { "" }
+      text.add("glue {paper.edge_name(edge)} {paper.edge_name(seam.other)} {twist}\n")
+    }
+  }
+
+  scene = parse("{text}ant S0 at {ant.x.at} {ant.y.at} slope {ant_plan.rise}/{ant_plan.run}")
+  expect "{scene.ant.x.at} {scene.ant.y.at}" == "{ant.x.at} {ant.y.at}"
+  expect scene.ant.heading() == ant.heading()
+  for edge in paper.edges() {
+    expect scene.paper.seam_at(edge)?.other == paper.seam_at(edge)?.other
+    expect scene.paper.seam_at(edge)?.is_twisted == paper.seam_at(edge)?.is_twisted
+  }
+}
+
+// The lines follow one that declares sheet A.
+fn complaint(lines: Str) -> Text {
+  _ = parse("sheets A\n{lines}") catch e { return "{e.line_number else 0}: {e.message}" }
+  "accepted"
+}
+
+test "each mistake is explained, with its line" {
+  expect complaint("").starts_with("0: there's no ant")
+  expect complaint("\nfold A") == "3: a line begins with sheets, glue or ant, and not 'fold'"
+  expect complaint("sheets").starts_with("2: no sheet is named")
+  expect complaint("sheets B A") == "2: there's already a sheet named 'A'"
+  expect complaint(each("sheets B.1", "sheets \u{1b}B")).starts_with("2: a sheet's name can't")
+  expect complaint("glue A.left A.top twisty").starts_with("2: expected two edges")
+  expect complaint("glue A.left A.up").starts_with("2: 'A.up' isn't an edge")
+  expect complaint("glue A.left B.top") == "2: no sheets line names 'B'"
+  expect complaint("glue A.left A.left") == "2: A.left can't be glued to itself"
+  expect complaint("glue A.left A.top\nglue A.right A.top") == "3: A.top is already glued"
+  expect complaint("ant A").starts_with("2: can't read the ant")
+  expect complaint("ant\nant") == "3: there can only be one ant"
+  expect complaint("ant A at 1/2 1/2 slope 0/0") == "2: a slope of 0/0 doesn't point anywhere"
+  expect complaint("ant A at 1/2 1/2 slope 9223372036854775807").contains("too large")
+}
+
+test "a place has to be inside the sheet" {
+  x = each("0", "1", "3/2", "-1/2", "1/0", "0.5", "1/", "1/2/3")
+  expect complaint("ant A at {x} 1/2 slope 1").contains("'{x}' has to be a fraction")
+}
+
+test "a slope has to be whole numbers" {
+  slope = each("0.5", "up", "/2", "-9223372036854775808", "99999999999999999999")
+  expect complaint("ant A at 1/2 1/2 slope {slope}").contains("'{slope}' isn't a slope")
+}
+
+test "a damaged description is read or refused, and never panics" (position: u16, piece: Text) {
+  text = "sheets A B\nglue A.right B.left twist\nant B at 1/2 1/3 slope -2/3"
+  at = Int(position) % text.size
+  _ = parse("{text[..at]}{piece}{text[at + 1..]}") catch _ { return }
+}
