@@ -14,6 +14,10 @@ pub data Scene { paper: Paper, rows: List<List<Size>>, ant: Ant }
 
 pub data SceneError { line_number: Int? = none, message: Text }
 
+pub fn SceneError.explanation(self) -> Text {
+  if @line_number is some(number) { "line {number}: {@message}" } else { @message }
+}
+
 data Line { number: Int, words: List<Str> }
 type SheetNumbers = Map<Text, Size>
 

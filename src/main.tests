@@ -1,0 +1,69 @@
+// These tests run the real main on a simulated machine.
+import server/scenarios { CommandResult, run_command, write_file }
+
+const band = "sheets A\nglue A.right A.left twist\nant A at 1/2 1/3 slope 0\n"
+
+fn with_tool(steps: fn()) {
+  scenarios.run(main, autostart: false, files: [("band", band)], steps)
+}
+
+test "a walk around a one-sided band" with scenarios {
+  story = """
+    The paper is a one-sided band (Möbius strip).
+    It is one-sided, with 1 rim and Euler characteristic 0 (2 vertices - 3 edges + 1 face).
+
+    The ant starts on A at (1/2, 1/3), with slope 0/1.
+    1. It leaves A.right at 1/3 and reappears on A.left at 2/3, with slope 0/1, now mirrored.
+    2. It leaves A.right at 2/3 and reappears on A.left at 1/3, with slope 0/1, no longer mirrored.
+
+    The path closes: position, heading and handedness all repeat.
+    It crossed 2 seams, 2 with a twist. That's even, so it isn't mirrored.
+
+    """
+  with_tool(() => {
+    expect run_command("band") == CommandResult { stdout: story }
+  })
+}
+
+test "a stop at a free edge, on one of two pieces" with scenarios {
+  input = "sheets A B\nglue B.right B.left twist\nant B at 1/2 1/2 slope 1/2"
+  story = """
+    The piece with sheet A is a disc.
+    It is two-sided, with 1 rim and Euler characteristic 1 (4 vertices - 4 edges + 1 face).
+    The piece with sheet B is a one-sided band (Möbius strip).
+    It is one-sided, with 1 rim and Euler characteristic 0 (2 vertices - 3 edges + 1 face).
+
+    The ant starts on B at (1/2, 1/2), with slope 1/2.
+    1. It leaves B.right at 3/4 and reappears on B.left at 1/4, with slope -1/2, now mirrored.
+
+    The ant stops on B.bottom at 1/2: that edge is free, with nothing glued to it.
+    It crossed 1 seam, 1 with a twist. That's odd, so it's mirrored.
+
+    """
+  with_tool(() => {
+    expect run_command("-", input: input) == CommandResult { stdout: story }
+  })
+}
+
+test "a stop at a corner" with scenarios {
+  input = "sheets A\nglue A.left A.top\nant A at 1/2 1/2 slope 1/-1"
+  ending = "The ant stops at the top left corner of A, where 90° of paper meet: it has hit two"
+    + " edges at once, so there's no single seam to cross.\nIt crossed no seams.\n"
+  with_tool(() => {
+    expect run_command("-", input: input).stdout.ends_with(ending)
+  })
+}
+
+test "each exit code" with scenarios {
+  with_tool(() => {
+    expect run_command("-", input: "sheets A A")
+      == CommandResult { exit_code: 1, stderr: "ant: line 1: there's already a sheet named 'A'\n" }
+    write_file("binary", [255])
+    expect run_command("binary")
+      == CommandResult { exit_code: 1, stderr: "ant: the description isn't UTF-8 text\n" }
+    expect run_command("x")
+      == CommandResult { exit_code: 2, stderr: "ant: \"x\": no such file or folder\n" }
+    expect run_command("").exit_code == 2
+    expect run_command("--help").stdout.contains("glue B.right A.left twist")
+  })
+}

@@ -1,0 +1,100 @@
+// Tells the walk in words. The picture's captions use the same sentences.
+import io
+import ./ant { Ant }
+import ./paper { Edge, Paper }
+import ./scene { Scene }
+import ./square { Corner, Side }
+import ./surface { Surface, corners_meeting_at, surfaces_of }
+import ./walk { Crossing, Ending, Walk }
+
+// Passes on each line as soon as the ant gets that far.
+pub fn tell(scene: Scene, say: fn(Str) fails io.Error) {
+  paper = scene.paper
+  for surface in surfaces_of(paper) {
+    say("{surface_title(paper, surface)}.")
+    say(surface_facts(surface))
+  }
+
+  say("")
+  say(start_sentence(paper, scene.ant))
+
+  var walk = Walk.new(scene.ant)
+  while walk.next_leg(paper) is some(leg) {
+    match leg.outcome {
+      :crosses(crossing) => say("{walk.crossings}. {crossing_sentence(paper, leg.end, crossing)}")
+      :ends(ending) => {
+        say("")
+        say(ending_sentence(paper, leg.end, ending))
+      }
+    }
+  }
+
+  say(tally_sentence(walk))
+}
+
+pub fn surface_title(paper: Paper, surface: Surface) -> Text {
+  if surface.sheets.size == paper.names.size { return "The paper is {surface.name()}" }
+  "The piece with sheet {paper.names[surface.sheets[0]]} is {surface.name()}"
+}
+
+pub fn surface_facts(surface: Surface) -> Text {
+  sides = if surface.is_one_sided { "one-sided" } else { "two-sided" }
+  rims = if surface.rims == 0 { "no rim" } else { surface.rims.with_noun("rim", "rims") }
+  vertices = surface.vertices.with_noun("vertex", "vertices")
+  edges = surface.edges.with_noun("edge", "edges")
+  faces = surface.sheets.size.with_noun("face", "faces")
+  "It is {sides}, with {rims} and Euler characteristic {surface.euler_characteristic()}"
+    + " ({vertices} - {edges} + {faces})."
+}
+
+pub fn start_sentence(paper: Paper, ant: Ant) -> Text {
+  "The ant starts on {paper.names[ant.sheet]} at ({ant.x.at}, {ant.y.at}), with {slope(ant)}."
+}
+
+pub fn crossing_sentence(paper: Paper, leaving: Ant, crossing: Crossing) -> Text {
+  arrival = crossing.arrival
+  exit = place_on_edge(paper, leaving, crossing.side)
+  entry = place_on_edge(paper, arrival, crossing.seam.other.side)
+  handedness = handedness_news(leaving.is_mirrored, arrival.is_mirrored)
+  "It leaves {exit} and reappears on {entry}, with {slope(arrival)}{handedness}."
+}
+
+table handedness_news(was_mirrored: Bool, is_mirrored: Bool) -> Str {
+  false | false => ""
+  false | true  => ", now mirrored"
+  true  | true  => ", still mirrored"
+  true  | false => ", no longer mirrored"
+}
+
+pub fn ending_sentence(paper: Paper, ant: Ant, ending: Ending) -> Text {
+  match ending {
+    :closed => "The path closes: position, heading and handedness all repeat."
+    :free_edge(side) => "The ant stops on {place_on_edge(paper, ant, side)}: that edge is free, with nothing glued to it."
+    :corner(corner) => corner_sentence(paper, ant.sheet, corner)
+  }
+}
+
+fn corner_sentence(paper: Paper, sheet: Size, corner: Corner) -> Text {
+  name = "{corner.horizontal_side.name} {corner.vertical_side.name}"
+  degrees = 90 * corners_meeting_at(paper, sheet, corner)
+  "The ant stops at the {name} corner of {paper.names[sheet]}, where {degrees}° of paper meet:"
+    + " it has hit two edges at once, so there's no single seam to cross."
+}
+
+pub fn tally_sentence(walk: Walk) -> Text {
+  if walk.crossings == 0 { return "It crossed no seams." }
+  seams = walk.crossings.with_noun("seam", "seams")
+  verdict = if walk.ant.is_mirrored {
+    "odd, so it's mirrored"
+  } else {
+    "even, so it isn't mirrored"
+  }
+
+  "It crossed {seams}, {walk.twisted_crossings} with a twist. That's {verdict}."
+}
+
+fn slope(ant: Ant) -> Text { "slope {ant.heading().rise}/{ant.heading().run}" }
+
+fn place_on_edge(paper: Paper, ant: Ant, side: Side) -> Text {
+  "{paper.edge_name(Edge { sheet: ant.sheet, side })} at {ant.along(side).at}"
+}
