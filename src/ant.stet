@@ -23,7 +23,7 @@ pub type Ant {
   claim @x.resolution() == @y.resolution()
 
 // How many steps it takes to go the heading's whole rise and run.
-pub spec fn Axis.resolution(self) -> Int { @at.denominator * max(@pace.abs(), 1) }
+spec fn Axis.resolution(self) -> Int { @at.denominator * max(@pace.abs(), 1) }
 
 // Returns none if the denominators that it needs don't fit in an Int.
 pub fn Ant.place(sheet: Size, x: Fraction, y: Fraction, heading: Heading) -> Ant? {
@@ -100,44 +100,46 @@ pub fn Ant.advanced(self, steps: Int) -> Ant {
   Ant { ..self, x: @x.advanced(steps), y: @y.advanced(steps) }
 }
 
-// Position, heading and handedness are all the same, whatever the denominators are.
+pub spec fn Ant.is_at_place_of(self, other: Ant) -> Bool {
+  @sheet == other.sheet and @x.at.equals(other.x.at) and @y.at.equals(other.y.at)
+}
+
+// Position, heading and handedness are all the same.
 pub spec fn Ant.repeats(self, other: Ant) -> Bool {
-  @sheet == other.sheet
-    and @x.at.equals(other.x.at)
-    and @y.at.equals(other.y.at)
+  @is_at_place_of(other)
     and @x.pace == other.x.pace
     and @y.pace == other.y.pace
     and @is_mirrored == other.is_mirrored
 }
 
-// Returns how soon the ant repeats `other`, or none if it doesn't before it leaves the sheet.
-pub fn Ant.steps_to_repeat(self, other: Ant) -> Int? {
-  proved require @x.resolution() == other.x.resolution()
+// Returns none unless the other ant's place lies ahead, on this sheet.
+pub fn Ant.steps_to_place_of(self, other: Ant) -> Int? {
   claim if result is some(steps) {
-    0 < steps <= @steps_to_edge() and @advanced(steps).repeats(other)
+    0 < steps <= @steps_to_edge() and @advanced(steps).is_at_place_of(other)
   }
 
   claim every steps in 1..=@steps_to_edge() {
-    if @advanced(steps).repeats(other) { result == steps }
+    if @advanced(steps).is_at_place_of(other) { result == steps }
   }
 
-  prove every steps in 1..=@steps_to_edge() {
-    if @advanced(steps).repeats(other) { @advanced(steps) == other }
-  } by {
-    repeating_ants_are_equal(@advanced(steps), other)
-  }
-
-  steps = max(
-    (other.x.at.numerator - @x.at.numerator).abs(),
-    (other.y.at.numerator - @y.at.numerator).abs(),
-  )
-  if 0 < steps <= @steps_to_edge() and @advanced(steps) == other { steps } else { none }
+  if @sheet != other.sheet { return none }
+  x = try other.x.at.numerator_over(@x.at.denominator)
+  y = try other.y.at.numerator_over(@y.at.denominator)
+  @steps_to_numerators(x, y)
 }
 
-// Within one walk, the same heading means the same denominators, so `==` finds every repeat.
-proof fn repeating_ants_are_equal(first: Ant, second: Ant) {
-  require first.x.resolution() == second.x.resolution()
-  claim if first.repeats(second) { first == second }
+fn Ant.steps_to_numerators(self, x: Int, y: Int) -> Int? {
+  claim if result is some(steps) { 0 < steps <= @steps_to_edge() }
+  claim every steps in 1..=@steps_to_edge() {
+    (result == steps)
+      == (@advanced(steps).x.at.numerator == x and @advanced(steps).y.at.numerator == y)
+  }
+
+  steps = max((x - @x.at.numerator).abs(), (y - @y.at.numerator).abs())
+  if steps == 0 or steps > @steps_to_edge() { return none }
+
+  there = @advanced(steps)
+  if there.x.at.numerator == x and there.y.at.numerator == y { steps } else { none }
 }
 
 // The ant as it reappears on the other edge of the seam at `side`.

@@ -20,6 +20,7 @@ pub fn tell(scene: Scene, say: fn(Str) fails io.Error) {
 
   var walk = Walk.new(scene.ant)
   while walk.next_leg(paper) is some(leg) {
+    if leg.near_repeat is some(ant) { say("   {near_repeat_sentence(ant, walk.home)}") }
     match leg.outcome {
       :crosses(crossing) => say("{walk.crossings}. {crossing_sentence(paper, leg.end, crossing)}")
       :ends(ending) => {
@@ -64,6 +65,13 @@ table handedness_news(was_mirrored: Bool, is_mirrored: Bool) -> Str {
   false | true  => ", now mirrored"
   true  | true  => ", still mirrored"
   true  | false => ", no longer mirrored"
+}
+
+pub fn near_repeat_sentence(ant: Ant, home: Ant) -> Text {
+  var differences = List<Str>()
+  if ant.is_mirrored != home.is_mirrored { differences.push("mirrored") }
+  if ant.heading() != home.heading() { differences.push("heading another way") }
+  "It passes its starting point, but {differences.join(" and ")}, so the path hasn't closed."
 }
 
 pub fn ending_sentence(paper: Paper, ant: Ant, ending: Ending) -> Text {

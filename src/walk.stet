@@ -6,8 +6,9 @@ import ./ant { Ant }
 import ./paper { Edge, Paper, Seam }
 import ./square { Corner, Side }
 
-// One straight stretch across one sheet.
-pub data Leg { start: Ant, end: Ant, outcome: Outcome }
+// One straight stretch across one sheet. `near_repeat` is the ant as it passes its starting point
+// with another heading or handedness, if it does.
+pub data Leg { start: Ant, end: Ant, outcome: Outcome, near_repeat: Ant? = none }
 
 pub type Outcome = crosses(Crossing) | ends(Ending)
 pub type Ending = closed | corner(Corner) | free_edge(Side)
@@ -43,15 +44,17 @@ pub spec fn Leg.is_right(self, paper: Paper, home: Ant) -> Bool {
 }
 
 fn leg_from(start: Ant, paper: Paper, home: Ant) -> Leg {
-  proved require start.x.resolution() == home.x.resolution()
   claim result.start == start and result.is_right(paper, home)
 
-  if start.steps_to_repeat(home) is some(steps) {
-    return Leg { start, end: start.advanced(steps), outcome: :ends(:closed) }
+  back_home = start.steps_to_place_of(home).map(steps => start.advanced(steps))
+  if back_home is some(ant)
+      and ant.heading() == home.heading()
+      and ant.is_mirrored == home.is_mirrored {
+    return Leg { start, end: ant, outcome: :ends(:closed) }
   }
 
   end = start.advanced(start.steps_to_edge())
-  Leg { start, end, outcome: outcome_at_edge(end, paper) }
+  Leg { start, end, outcome: outcome_at_edge(end, paper), near_repeat: back_home }
 }
 
 fn outcome_at_edge(ant: Ant, paper: Paper) -> Outcome {
@@ -75,7 +78,6 @@ pub type Walk {
   claim 0 <= @twisted_crossings <= @crossings
   claim (@ant.is_mirrored != @home.is_mirrored) == (@twisted_crossings % 2 == 1)
   claim if @ending is some(:closed) { @ant.repeats(@home) and @twisted_crossings % 2 == 0 }
-  claim @ant.x.resolution() == @home.x.resolution()
 
 pub fn Walk.new(home: Ant) -> Walk {
   require home.x.at.is_inside(), home.y.at.is_inside()
