@@ -16,6 +16,8 @@ pub spec fn Fraction.equals(self, other: Fraction) -> Bool {
 
 pub fn Fraction.is_inside(self) -> Bool { 0 < @numerator < @denominator }
 
+pub fn Fraction.to_float(self) -> F64 { F64(@numerator) / F64(@denominator) }
+
 // One minus this fraction.
 pub fn Fraction.complement(self) -> Fraction {
   Fraction { numerator: @denominator - @numerator, denominator: @denominator }
