@@ -2,6 +2,7 @@
 import cli
 import io
 import system
+import ./picture/page
 import ./report
 import ./scene { SceneError }
 
@@ -11,15 +12,38 @@ import ./scene { SceneError }
 //     glue A.right B.left
 //     glue B.right A.left twist
 //     ant A at 1/2 1/3 slope 1/9
-data Options { description: cli.FileOrDash }
+data Options {
+  description: cli.FileOrDash,  // a file, or - for standard input
+  out: cli.File?,               // where to write the animated SVG
+}
 
-Options is cli.Cli { description as "DESCRIPTION" }
+Options is cli.Cli { description as "DESCRIPTION", out as "-o --out FILE" }
+
+type WouldOverwrite {}
+
+// Fails if the description is the file that the picture would replace, even through `< FILE`.
+fn read_description(input: Path?, out: Path?) -> List<u8> {
+  if input is some(path) {
+    if out is some(picture) and io.is_same_file(path, picture) { fail WouldOverwrite {} }
+    return io.reader(path).read_all()
+  }
+
+  file = io.open_stdin() else return io.read_stdin()
+  if out is some(picture) and io.stat(picture) is some(stat) and stat.is_same_file(file.stat()) {
+    fail WouldOverwrite {}
+  }
+
+  file.read_all()
+}
 
 fn run(options: Options) {
-  text = io.reader_or_stdin(options.description.path()).read_all().into_text()
+  text = read_description(options.description.path(), options.out?.path()).into_text()
     else fail SceneError { message: "the description isn't UTF-8 text" }
   described = scene.parse(text)
   io.with_stdout(add => report.tell(described, line => add("{line}\n")))
+  if options.out is some(out) {
+    io.save_or_print(out.path(), add => add(page.draw(described)))
+  }
 }
 
 fn main() -> u8 {
@@ -27,6 +51,7 @@ fn main() -> u8 {
   run(options) catch e {
     return match e {
       SceneError(mistake) => io.report(1, "ant: {system.unquoted_line(mistake.explanation())}")
+      WouldOverwrite(_) => io.report(2, "ant: the picture would overwrite the description")
       io.Error(reason) => io.report(2, "ant: {reason}")
     }
   }

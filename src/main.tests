@@ -1,5 +1,5 @@
 // These tests run the real main on a simulated machine.
-import server/scenarios { CommandResult, run_command, write_file }
+import server/scenarios { CommandResult, check_all_or_nothing, read_file, run_command, write_file }
 
 const band = "sheets A\nglue A.right A.left twist\nant A at 1/2 1/3 slope 0\n"
 
@@ -66,4 +66,27 @@ test "each exit code" with scenarios {
     expect run_command("").exit_code == 2
     expect run_command("--help").stdout.contains("glue B.right A.left twist")
   })
+}
+
+test "the picture is saved, and the same story is printed" with scenarios {
+  with_tool(() => {
+    expect run_command("band -o band.svg") == run_command("band")
+    expect (try read_file("band.svg")).contains("<title>The paper is a one-sided band")
+    expect run_command("band -o nowhere/band.svg").exit_code == 2
+  })
+}
+
+test "the picture never overwrites the description" with scenarios {
+  with_tool(() => {
+    expect run_command("band -o ./band") == CommandResult {
+      exit_code: 2,
+      stderr: "ant: the picture would overwrite the description\n",
+    }
+
+    expect read_file("band") == band
+  })
+}
+
+test "whatever fails, there's a whole picture or none" with scenarios {
+  with_tool(() => check_all_or_nothing("band -o band.svg"))
 }

@@ -1,0 +1,62 @@
+// Places in the picture, in pixels, with y downward. Floats are only ever used for drawing.
+
+pub data Point { x: F64, y: F64 }
+
+pub Point is Shown {
+  fn text(self) -> Text { "{number(@x)} {number(@y)}" }
+}
+
+pub fn number(value: F64, places: u8 = 2) -> Text {
+  value.to_fixed(places).without_trailing_zeros()
+}
+
+pub data Panel { left: F64, top: F64, width: F64, height: F64 }
+
+// A rectangle that has to be shown, measured in sheets, with y upward.
+pub data Extent { left: F64, bottom: F64, width: F64, height: F64 }
+
+const largest_sheet = 260.0
+
+// The size of a sheet in pixels, if only the panel's width mattered.
+pub fn Extent.scale_for(self, width: F64) -> F64 { min(width / @width, largest_sheet) }
+
+// Where a point goes when the extent is fitted into the middle of the panel.
+pub fn Panel.locate(self, extent: Extent, x: F64, y: F64) -> Point {
+  scale = min(extent.scale_for(@width), @height / extent.height)
+  Point {
+    x: @left + @width / 2.0 + scale * (x - extent.left - extent.width / 2.0),
+    y: @top + @height / 2.0 - scale * (y - extent.bottom - extent.height / 2.0),
+  }
+}
+
+// Where one copy of a sheet is drawn, by three of its corners. It may be turned or flipped.
+pub data Placement { bottom_left: Point, bottom_right: Point, top_left: Point }
+
+pub fn Placement.by(locate: fn(F64, F64) -> Point) -> Placement {
+  Placement {
+    bottom_left: locate(0.0, 0.0),
+    bottom_right: locate(1.0, 0.0),
+    top_left: locate(0.0, 1.0),
+  }
+}
+
+pub fn Placement.locate(self, x: F64, y: F64) -> Point {
+  Point {
+    x: @bottom_left.x * (1.0 - x - y) + @bottom_right.x * x + @top_left.x * y,
+    y: @bottom_left.y * (1.0 - x - y) + @bottom_right.y * x + @top_left.y * y,
+  }
+}
+
+// What's on a sheet is drawn in a square of this size, with y downward.
+pub const art_size = 100.0
+
+// The SVG transform that takes that square to this place.
+pub fn Placement.transform(self) -> Text {
+  columns = [
+    @bottom_right.x - @bottom_left.x,
+    @bottom_right.y - @bottom_left.y,
+    @bottom_left.x - @top_left.x,
+    @bottom_left.y - @top_left.y,
+  ]
+  "matrix({columns.map(length => number(length / art_size, 5)).join(" ")} {@top_left})"
+}

@@ -1,0 +1,111 @@
+// Draws the sheets and their seams, in the rows that the teacher wrote them in.
+import markup
+import /src/paper { Edge, Paper, Seam }
+import /src/scene { Scene }
+import /src/square { Side }
+import ./geometry { Extent, Panel, Placement, number }
+
+// Each sheet has this margin for its edges' labels, measured in sheets.
+const margin = 0.19
+const pitch = 1.0 + 2.0 * margin
+
+pub fn extent(scene: Scene) -> Extent {
+  columns = scene.rows.map(row => row.size).max() else panic("the ant is on a sheet")
+  height = pitch * F64(scene.rows.size)
+  Extent { left: 0.0, bottom: -height, width: pitch * F64(columns), height }
+}
+
+// One for each sheet, since sheets are numbered along the rows.
+pub fn placements(scene: Scene, panel: Panel) -> List<Placement> {
+  whole = extent(scene)
+  var placed = List<Placement>()
+  for row, sheets in scene.rows {
+    for column in 0..sheets.size {
+      (left, bottom) = (margin + pitch * F64(column), margin - pitch * F64(row + 1))
+      placed.push(Placement.by((x, y) => panel.locate(whole, left + x, bottom + y)))
+    }
+  }
+
+  placed
+}
+
+// Blue and red are left for the ant.
+const seam_colors: [Str; 8] = [
+  "#2a9d6f", "#ee9322", "#8e5bc4", "#19a7b8", "#a9743f", "#e377b5", "#9aa61c", "#55606e",
+]
+
+// Each edge is drawn as if it ran along the x axis, from the end that places are measured from.
+table edge_transform(side: Side) -> Str {
+  :left   => "translate(0 100) rotate(-90)"
+  :right  => "translate(100 100) rotate(-90)"
+  :bottom => "translate(0 100)"
+  :top    => "translate(0 0)"
+}
+
+table label_transform(side: Side) -> Str {
+  :left   => "translate(-11 50) rotate(-90)"
+  :right  => "translate(111 50) rotate(90)"
+  :bottom => "translate(50 111)"
+  :top    => "translate(50 -11)"
+}
+
+// What's printed on a sheet, which every copy of it refers to. Letters such as A look the same in
+// a mirror, so a wedge in the top left corner shows how a copy lies.
+pub fn definition(paper: Paper, sheet: Size) -> Html {
+  name = paper.names[sheet]
+  edges = Side.all.map(side => edge_art(paper, Edge { sheet, side }))
+  """
+    <g id="sheet{sheet}"><path class="wedge" d="M8 8h24L8 19z"/>
+    <text class="name" x="50" y="50" font-size="{font_size(name, 42.0)}">{name}</text>
+    {edges}</g>
+
+    """
+}
+
+// Shrinks long text to fit along a sheet.
+fn font_size(text: Str, largest: F64) -> Text {
+  number(min(largest, 125.0 / F64(text.char_count())))
+}
+
+fn edge_art(paper: Paper, edge: Edge) -> Html {
+  transform = edge_transform(edge.side)
+  seam = paper.seam_at(edge) else return "<path class='free' transform='{transform}' d='M0 0H100'/>"
+  color = seam_colors[seam.number % seam_colors.size]
+  kind = if seam.is_twisted { "seam twisted" } else { "seam" }
+  arrow = if points_forward(edge, seam) { "M56 0L45 -5V5z" } else { "M44 0L55 -5V5z" }
+  """
+    <g transform="{transform}"><path class="{kind}" stroke="{color}" d="M0 0H100"/>
+    <path fill="{color}" d="{arrow}"/></g>
+    """
+}
+
+// A seam's two arrows lie on each other when it's glued. The earlier edge's points right or up.
+fn points_forward(edge: Edge, seam: Seam) -> Bool {
+  (edge.sheet, Int(edge.side)) < (seam.other.sheet, Int(seam.other.side))
+    or not seam.reverses(edge.side)
+}
+
+pub fn copy_of(sheet: Size, placement: Placement, is_face_down: Bool) -> Html {
+  face = if is_face_down { "back" } else { "front" }
+  """
+    <g transform="{placement.transform()}">
+    <rect class="{face}" width="100" height="100"/><use href="#sheet{sheet}"/></g>
+
+    """
+}
+
+// A sheet, with what each edge is glued to written beside it.
+pub fn labeled(paper: Paper, sheet: Size, placement: Placement) -> Html {
+  labels = Side.all.map(side => edge_label(paper, Edge { sheet, side }))
+  "{copy_of(sheet, placement, false)}<g class='label' transform='{placement.transform()}'>{labels}</g>\n"
+}
+
+fn edge_label(paper: Paper, edge: Edge) -> Html {
+  words: Text = match paper.seam_at(edge) {
+    some(seam) if seam.is_twisted => "twist to {paper.edge_name(seam.other)}"
+    some(seam) => "to {paper.edge_name(seam.other)}"
+    none => "free"
+  }
+
+  "<text transform='{label_transform(edge.side)}' font-size='{font_size(words, 7.5)}'>{words}</text>"
+}

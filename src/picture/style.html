@@ -1,0 +1,14 @@
+<style>
+text { font-family: "Helvetica Neue", Arial, sans-serif; fill: #2b2a28 }
+.page { fill: #f1efe9 }
+.panel { fill: #fff }
+.title { font-weight: bold }
+.quiet, .label text { fill: #6b675f }
+.name, .label text { text-anchor: middle; dominant-baseline: central }
+.name, .wedge { fill: #6b5a2e; fill-opacity: .2; font-weight: bold }
+.front { fill: #fdf6dc }
+.back { fill: #fbdfdc }
+.free { stroke: #8a857a; stroke-width: .7 }
+.seam { stroke-width: 2.4 }
+.twisted { stroke-dasharray: 5.5 5 }
+</style>

@@ -1,0 +1,30 @@
+#!/bin/sh
+# The built program saves a well-formed SVG, and never over the description.
+set -e
+
+cat > band <<'END'
+sheets <b>&"Ö'
+glue <b>&"Ö'.right <b>&"Ö'.left twist
+ant <b>&"Ö' at 1/2 1/3 slope 0
+END
+cp band original
+ln -s band link
+
+"$PROGRAM" band -o named.svg > story
+grep -q 'The path closes' story
+"$PROGRAM" - -o redirected.svg < band > story
+cmp named.svg redirected.svg
+python3 -c 'import xml.dom.minidom as dom; dom.parse("named.svg")'
+
+expect_refusal() {
+  code=0
+  "$PROGRAM" "$@" 2> complaint || code=$?
+  test "$code" = 2
+  grep -q 'would overwrite' complaint
+  cmp band original
+}
+
+expect_refusal band -o band
+expect_refusal band -o link
+expect_refusal link -o band
+expect_refusal - -o band < band
