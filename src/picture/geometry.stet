@@ -15,7 +15,7 @@ pub data Panel { left: F64, top: F64, width: F64, height: F64 }
 // A rectangle that has to be shown, measured in sheets, with y upward.
 pub data Extent { left: F64, bottom: F64, width: F64, height: F64 }
 
-const largest_sheet = 260.0
+const largest_sheet = 320.0
 
 // The size of a sheet in pixels, if only the panel's width mattered.
 pub fn Extent.scale_for(self, width: F64) -> F64 { min(width / @width, largest_sheet) }
@@ -45,6 +45,11 @@ pub fn Placement.locate(self, x: F64, y: F64) -> Point {
     x: @bottom_left.x * (1.0 - x - y) + @bottom_right.x * x + @top_left.x * y,
     y: @bottom_left.y * (1.0 - x - y) + @bottom_right.y * x + @top_left.y * y,
   }
+}
+
+// The length of a side, in pixels.
+pub fn Placement.scale(self) -> F64 {
+  (@bottom_right.x - @bottom_left.x).hypot(@bottom_right.y - @bottom_left.y)
 }
 
 // What's on a sheet is drawn in a square of this size, with y downward.

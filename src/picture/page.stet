@@ -1,16 +1,24 @@
-// Lays out the whole SVG.
+// Lays out the whole SVG: a title, the sheets beside the unrolled view, and the outcome below.
 import markup
 import /src/report
 import /src/scene { Scene }
 import /src/surface { surfaces_of }
-import ./geometry { Panel, number }
+import /src/unroll { Tile, tiles_of }
+import /src/walk { Leg, Walk }
+import ./geometry { Extent, Panel, number }
 import ./sheets
+import ./trail
+import ./unrolled
 
 const style: Html = embed "style.html"
+const ant_art: Html = embed "ant.html"
+const legend: Html = embed "legend.html"
 
 const page_width = 1200.0
 const margin = 24.0
 const panels_top = 126.0
+const shortest_panel = 120.0
+const tallest_panel = 520.0
 
 pub fn draw(scene: Scene) -> Text {
   paper = scene.paper
@@ -18,24 +26,71 @@ pub fn draw(scene: Scene) -> Text {
     else panic("every sheet is in a piece")
   title = report.surface_title(paper, surface)
 
-  panel = Panel { left: margin, top: panels_top, width: 440.0, height: 440.0 }
-  on_sheets = sheets.placements(scene, panel)
-  height = number(panel.top + panel.height + margin)
+  var walk = Walk.new(scene.ant)
+  legs = walk.finish(paper)
+  ending = walk.ending else panic("the walk has finished")
+  tiles = tiles_of(legs)
+
+  (left, right) = panels(sheets.extent(scene), unrolled.extent(tiles))
+  below = left.top + left.height
+  height = number(below + 140.0)
 
   page: Html = """
     <svg xmlns="http://www.w3.org/2000/svg" viewBox="0 0 {page_width} {height}">
     <title>{title}</title>
     {style}<defs>
-    {List.filled_by(paper.names.size, sheet => sheets.definition(paper, sheet))}</defs>
+    {ant_art}{List.filled_by(paper.names.size, sheet => sheets.definition(paper, sheet))}</defs>
     <rect class="page" width="{page_width}" height="{height}"/>
     {text_line(title, "title", 46.0, 28.0)}
     {text_line(report.surface_facts(surface), "quiet", 74.0, 16.0)}
-    {frame(panel, "The sheets")}
-    {List.filled_by(paper.names.size, sheet => sheets.labeled(paper, sheet, on_sheets[sheet]))}
+    <g id="sheets">{sheets_view(scene, legs, left)}</g>
+    <g id="unrolled">{unrolled_view(scene, legs, tiles, right)}</g>
+    <g transform="translate({margin} {number(below + 40.0)})">{legend}</g>
+    {text_line(report.ending_sentence(paper, walk.ant, ending), "title", below + 92.0, 18.0)}
+    {text_line(report.tally_sentence(walk), "quiet", below + 118.0, 16.0)}
     </svg>
 
     """
   page.xml()
+}
+
+// Divides the page between the two views, and makes them as tall as either needs.
+fn panels(left: Extent, right: Extent) -> (Panel, Panel) {
+  room = page_width - 3.0 * margin
+  (left_shape, right_shape) = (left.width / left.height, right.width / right.height)
+  left_width = room * (left_shape / (left_shape + right_shape)).clamp(0.34, 0.6)
+  right_width = room - left_width
+  needed =
+    max(left.height * left.scale_for(left_width), right.height * right.scale_for(right_width))
+  first = Panel {
+    left: margin,
+    top: panels_top,
+    width: left_width,
+    height: needed.clamp(shortest_panel, tallest_panel),
+  }
+
+  (first, Panel { ..first, left: 2.0 * margin + left_width, width: right_width })
+}
+
+fn sheets_view(scene: Scene, legs: [Leg], panel: Panel) -> Html {
+  placements = sheets.placements(scene, panel)
+  var view = frame(panel, "The sheets")
+  for sheet, placement in placements { view.add(sheets.labeled(scene.paper, sheet, placement)) }
+  view.add(trail.ghost(scene.ant, placements[scene.ant.sheet]))
+  view.add(trail.draw(legs, legs.map(leg => placements[leg.start.sheet])))
+  view
+}
+
+fn unrolled_view(scene: Scene, legs: [Leg], tiles: [Tile], panel: Panel) -> Html {
+  placements = unrolled.placements(tiles, panel)
+  var view = frame(panel, "Unrolled")
+  for index, leg in legs {
+    view.add(sheets.copy_of(leg.start.sheet, placements[index], tiles[index].is_face_down()))
+    if leg.start.sheet == scene.ant.sheet { view.add(trail.ghost(scene.ant, placements[index])) }
+  }
+
+  view.add(trail.draw(legs, placements))
+  view
 }
 
 // A line at the left margin, which shrinks if it's too long for the page.

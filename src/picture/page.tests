@@ -1,0 +1,47 @@
+import /src/samples { AntPlan, PaperPlan }
+
+fn scene_of(paper_plan: PaperPlan, ant_plan: AntPlan) -> Scene {
+  row: List<Size> = List.filled_by(paper_plan.sheet_count, sheet => sheet)
+  Scene { paper: paper_plan.build(), rows: [row], ant: ant_plan.build() }
+}
+
+// The text after each `opening`, up to the next `closing`.
+fn pieces_between(svg: Str, opening: Str, closing: Str) -> List<Text> {
+  svg.split_text(opening).list()[1..].map(piece => "{piece.cut_text(closing).0}")
+}
+
+fn numbers_in(text: Str) -> List<F64> {
+  text.words().map(word => word.to_float() else panic("not a number"))
+}
+
+test "the unrolled trail is drawn as one straight line, with the ant's slope" (
+  paper_plan: PaperPlan,
+  ant_plan: AntPlan,
+) {
+  svg = draw(scene_of(paper_plan, ant_plan))
+  lines = pieces_between(try svg.cut_text("id=\"unrolled\"").1, "class='trail ", ">")
+    .map(tag => numbers_in(pieces_between(tag, "points='", "'")[0]))
+  (run, rise) = (F64(ant_plan.run), F64(ant_plan.rise))
+  for index, line in lines {
+    if index > 0 {
+      expect (line[0] - lines[index - 1][2]).hypot(line[1] - lines[index - 1][3]) < 0.02
+    }
+
+    // Pixels are written to two places.
+    off_line = ((line[2] - lines[0][0]) * rise + (line[3] - lines[0][1]) * run) / run.hypot(rise)
+    expect off_line.abs() < 0.02
+    expect margin < line[2] < page_width - margin
+      and panels_top < line[3] < panels_top + tallest_panel
+  }
+}
+
+test "both views color each leg by the ant's handedness" (
+  paper_plan: PaperPlan,
+  ant_plan: AntPlan,
+) {
+  scene = scene_of(paper_plan, ant_plan)
+  var walk = Walk.new(scene.ant)
+  expected = walk.finish(scene.paper).map(leg => leg.start.is_mirrored)
+  expect pieces_between(draw(scene), "class='trail ", "'").map(class => class == "mirrored")
+    == expected + expected
+}
