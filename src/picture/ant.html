@@ -10,3 +10,6 @@
 <circle cx="7.4" cy="-1.4" r=".6" fill="#000"/>
 </g>
 <g id="ant"><use href="#tripod"/><use href="#tripod" transform="scale(1 -1)"/><use href="#body"/></g>
+<g id="stride"><use href="#tripod"/><animateTransform attributeName="transform" type="skewX" values="-16;16;-16" dur=".4s" repeatCount="indefinite"/></g>
+<g id="counterstride"><use href="#tripod" transform="scale(1 -1)"/><animateTransform attributeName="transform" type="skewX" values="16;-16;16" dur=".4s" repeatCount="indefinite"/></g>
+<g id="walking-ant"><use href="#stride"/><use href="#counterstride"/><use href="#body"/></g>

@@ -7,6 +7,7 @@ import /src/unroll { Tile, tiles_of }
 import /src/walk { Leg, Walk }
 import ./geometry { Extent, Panel, number }
 import ./sheets
+import ./timeline { Timeline }
 import ./trail
 import ./unrolled
 
@@ -30,6 +31,7 @@ pub fn draw(scene: Scene) -> Text {
   legs = walk.finish(paper)
   ending = walk.ending else panic("the walk has finished")
   tiles = tiles_of(legs)
+  timeline = Timeline.new(legs)
 
   (left, right) = panels(sheets.extent(scene), unrolled.extent(tiles))
   below = left.top + left.height
@@ -43,8 +45,8 @@ pub fn draw(scene: Scene) -> Text {
     <rect class="page" width="{page_width}" height="{height}"/>
     {text_line(title, "title", 46.0, 28.0)}
     {text_line(report.surface_facts(surface), "quiet", 74.0, 16.0)}
-    <g id="sheets">{sheets_view(scene, legs, left)}</g>
-    <g id="unrolled">{unrolled_view(scene, legs, tiles, right)}</g>
+    <g id="sheets">{sheets_view(scene, legs, left, timeline)}</g>
+    <g id="unrolled">{unrolled_view(scene, legs, tiles, right, timeline)}</g>
     <g transform="translate({margin} {number(below + 40.0)})">{legend}</g>
     {text_line(report.ending_sentence(paper, walk.ant, ending), "title", below + 92.0, 18.0)}
     {text_line(report.tally_sentence(walk), "quiet", below + 118.0, 16.0)}
@@ -72,16 +74,22 @@ fn panels(left: Extent, right: Extent) -> (Panel, Panel) {
   (first, Panel { ..first, left: 2.0 * margin + left_width, width: right_width })
 }
 
-fn sheets_view(scene: Scene, legs: [Leg], panel: Panel) -> Html {
+fn sheets_view(scene: Scene, legs: [Leg], panel: Panel, timeline: Timeline) -> Html {
   placements = sheets.placements(scene, panel)
   var view = frame(panel, "The sheets")
   for sheet, placement in placements { view.add(sheets.labeled(scene.paper, sheet, placement)) }
   view.add(trail.ghost(scene.ant, placements[scene.ant.sheet]))
-  view.add(trail.draw(legs, legs.map(leg => placements[leg.start.sheet])))
+  view.add(trail.draw(legs, legs.map(leg => placements[leg.start.sheet]), :apart, timeline))
   view
 }
 
-fn unrolled_view(scene: Scene, legs: [Leg], tiles: [Tile], panel: Panel) -> Html {
+fn unrolled_view(
+  scene: Scene,
+  legs: [Leg],
+  tiles: [Tile],
+  panel: Panel,
+  timeline: Timeline,
+) -> Html {
   placements = unrolled.placements(tiles, panel)
   var view = frame(panel, "Unrolled")
   for index, leg in legs {
@@ -89,7 +97,7 @@ fn unrolled_view(scene: Scene, legs: [Leg], tiles: [Tile], panel: Panel) -> Html
     if leg.start.sheet == scene.ant.sheet { view.add(trail.ghost(scene.ant, placements[index])) }
   }
 
-  view.add(trail.draw(legs, placements))
+  view.add(trail.draw(legs, placements, :joined, timeline))
   view
 }
 

@@ -13,8 +13,9 @@ text { font-family: "Helvetica Neue", Arial, sans-serif; fill: #2b2a28 }
 .twisted { stroke-dasharray: 5.5 5 }
 .unmirrored { color: #1d4f9e }
 .mirrored { color: #cf2440 }
-.trail { fill: none; stroke: currentColor }
+.trail { fill: none; stroke: currentColor; stroke-width: 2 }
 .ghost { color: #55524b; opacity: .28 }
 .closed { fill: #58b947; fill-opacity: .15; stroke: #2c7a2a }
 .stopped { fill: #fff; fill-opacity: .6; stroke: #2b2a28; stroke-dasharray: 3 2.1 }
+.route { fill: none; stroke: currentColor; stroke-opacity: .3; stroke-dasharray: 2 3 }
 </style>

@@ -1,19 +1,32 @@
-// Draws the ant and its trail. Both views use this, and differ only in where each leg's sheet is.
+// Draws the ant and its trail. Each view says where it has put each leg's sheet.
 import markup
 import /src/ant { Ant }
+import /src/square { Side }
 import /src/walk { Leg }
 import ./geometry { Placement, Point, art_size, number }
+import ./timeline { Timeline }
 
 // On a sheet with fewer pixels than this, the ant is drawn larger than life, so that it shows.
 const smallest_true_scale = 80.0
 
-// `placements` has one item for each leg.
-pub fn draw(legs: [Leg], placements: [Placement]) -> Html {
+// No part of the ant is further than this from its middle, in the units of a sheet's art.
+const ant_radius = 22.0
+
+// Whether one leg's sheet touches the next one's, so that the ant needn't jump.
+pub type Layout = apart | joined
+
+// `placements` has one item for each leg. A viewer that doesn't animate shows the finished walk.
+pub fn draw(legs: [Leg], placements: [Placement], layout: Layout, timeline: Timeline) -> Html {
   require legs.size > 0, placements.size == legs.size
 
+  var lines = List<Html>(), ants = List<Html>()
+  for index, leg in legs {
+    lines.push(line(leg, placements[index], timeline, index))
+    ants.push(walking_ant(leg, placements[index], layout, timeline, index))
+  }
+
   last = legs.size - 1
-  lines = List.filled_by(legs.size, index => line(legs[index], placements[index]))
-  "{lines}{resting_ant(legs[last], placements[last])}"
+  "{lines}{ants}{resting_ant(legs[last], placements[last], timeline)}"
 }
 
 // A faint ant that stays where the walk began, to compare the walking one with.
@@ -35,29 +48,93 @@ fn on_sheet(ant: Ant) -> Point {
 
 fn magnification(placement: Placement) -> F64 { max(1.0, smallest_true_scale / placement.scale()) }
 
+fn angle(ant: Ant) -> F64 { F64(ant.heading().rise).atan2(F64(ant.heading().run)) }
+
 // The ant's art heads along the x axis, with its leaf on its left.
 fn pose(ant: Ant, size: F64) -> Text {
-  degrees = F64(ant.heading().rise).atan2(F64(ant.heading().run)).to_degrees()
-  "rotate({number(-degrees)}) scale({number(size)} {number(if ant.is_mirrored { -size } else { size })})"
+  breadth = if ant.is_mirrored { -size } else { size }
+  "rotate({number(-angle(ant).to_degrees())}) scale({number(size)} {number(breadth)})"
 }
 
 fn standing_ant(ant: Ant, size: F64) -> Html {
   "<use href='#ant' transform='translate({on_sheet(ant).text()}) {pose(ant, size)}'/>"
 }
 
-fn line(leg: Leg, placement: Placement) -> Html {
-  points = "{on_page(leg.start, placement)} {on_page(leg.end, placement)}"
-  "<polyline class='trail {handedness(leg.start)}' stroke-width='2' points='{points}'/>\n"
+// A dotted route, and the trail that covers it as the ant walks.
+fn line(leg: Leg, placement: Placement, timeline: Timeline, index: Size) -> Html {
+  (first, last) = (on_page(leg.start, placement), on_page(leg.end, placement))
+  (start, end) = timeline.span(index)
+  (class, points) = (handedness(leg.start), "{first} {last}")
+  """
+    <polyline class='route {class}' points='{points}'/>
+    <polyline class='trail {class}' points='{points}'>{timeline.grow(first, last, start, end)}</polyline>
+
+    """
+}
+
+// Each leg has an ant of its own. Where the sheets are apart, it starts early and ends late, cut
+// off at the seams, so that its head comes out of one edge while its tail goes into the other.
+fn walking_ant(
+  leg: Leg,
+  placement: Placement,
+  layout: Layout,
+  timeline: Timeline,
+  index: Size,
+) -> Html {
+  size = magnification(placement)
+  is_cut = layout is :apart and size == 1.0
+  (early, late) = if is_cut { (straddle(leg.start), straddle(leg.end)) } else { (0.0, 0.0) }
+  (start, end) = timeline.span(index)
+  (appears, vanishes) = (max(start - early, 0.0), min(end + late, timeline.length))
+  (first, last) = (ahead_of(leg.start, appears - start), ahead_of(leg.end, vanishes - end))
+
+  ant: Html = """
+    <g class="walker">{timeline.glide(first, last, appears, vanishes)}
+    <use href="#walking-ant" transform="{pose(leg.start, size)}"/></g>
+    """
+  visible_part = if is_cut { cut_off_at_seams(ant, leg, index) } else { ant }
+  """
+    <g class="{handedness(leg.start)}" display="none" transform="{placement.transform()}">
+    {timeline.show_between(appears, vanishes)}{visible_part}</g>
+
+    """
+}
+
+// How far an ant on an edge has to walk to get clear of it, which is further at a shallow angle.
+fn straddle(ant: Ant) -> F64 {
+  side = Side.all.first_where(each => ant.is_on(each)) else return 0.0
+  speed = F64(ant.heading().rise).hypot(F64(ant.heading().run))
+  ant_radius / art_size * speed / F64(ant.across(side).pace.abs())
+}
+
+fn ahead_of(ant: Ant, sheets: F64) -> Point {
+  (at, length) = (on_sheet(ant), sheets * art_size)
+  Point { x: at.x + length * angle(ant).cos(), y: at.y - length * angle(ant).sin() }
+}
+
+// The clip reaches past each edge that this leg doesn't cross.
+fn cut_off_at_seams(content: Html, leg: Leg, index: Size) -> Html {
+  (x, y) = (-overhang(leg, :left), -overhang(leg, :top))
+  (width, height) = (art_size - x + overhang(leg, :right), art_size - y + overhang(leg, :bottom))
+  """
+    <clipPath id="leg{index}"><rect x="{x}" y="{y}" width="{width}" height="{height}"/></clipPath>
+    <g clip-path="url(#leg{index})">{content}</g>
+    """
+}
+
+fn overhang(leg: Leg, side: Side) -> F64 {
+  leaves_here = leg.outcome is :crosses(crossing) and crossing.side == side
+  if leaves_here or leg.start.is_on(side) { 0.0 } else { ant_radius }
 }
 
 // The ant where its walk ends, in a ring that says whether the path closed.
-fn resting_ant(leg: Leg, placement: Placement) -> Html {
+fn resting_ant(leg: Leg, placement: Placement, timeline: Timeline) -> Html {
   (at, size) = (on_sheet(leg.end), magnification(placement))
   ring = if leg.outcome is :ends(:closed) { "closed" } else { "stopped" }
   """
     <g class="{handedness(leg.end)}" transform="{placement.transform()}">
     <circle class="{ring}" r="22" transform="translate({at.text()}) scale({number(size)})"/>
-    {standing_ant(leg.end, size)}</g>
+    {standing_ant(leg.end, size)}{timeline.show_after(timeline.length)}</g>
 
     """
 }
