@@ -35,7 +35,7 @@ pub fn draw(scene: Scene) -> Text {
 
   (left, right) = panels(sheets.extent(scene), unrolled.extent(tiles))
   below = left.top + left.height
-  height = number(below + 140.0)
+  height = number(below + 156.0)
 
   page: Html = """
     <svg xmlns="http://www.w3.org/2000/svg" viewBox="0 0 {page_width} {height}">
@@ -49,7 +49,7 @@ pub fn draw(scene: Scene) -> Text {
     <g id="unrolled">{unrolled_view(scene, legs, tiles, right, timeline)}</g>
     <g transform="translate({margin} {number(below + 40.0)})">{legend}</g>
     {text_line(report.ending_sentence(paper, walk.ant, ending), "title", below + 92.0, 18.0)}
-    {text_line(report.tally_sentence(walk), "quiet", below + 118.0, 16.0)}
+    <g id="captions">{captions(scene, walk, legs, timeline, below + 118.0)}</g>
     </svg>
 
     """
@@ -99,6 +99,27 @@ fn unrolled_view(
 
   view.add(trail.draw(legs, placements, :joined, timeline))
   view
+}
+
+// During each leg, says how the ant got there, and at the end, what it crossed in all.
+fn captions(scene: Scene, walk: Walk, legs: [Leg], timeline: Timeline, y: F64) -> List<Html> {
+  var shown = List<Html>(), news = report.start_sentence(scene.paper, scene.ant)
+  for index, leg in legs {
+    var lines = text_line(news, "caption", y, 16.0)
+    if leg.near_repeat is some(ant) {
+      lines.add(text_line(report.near_repeat_sentence(ant, scene.ant), "alert", y + 22.0, 16.0))
+    }
+
+    (start, end) = timeline.span(index)
+    shown.push("<g display='none'>{timeline.show_between(start, end)}{lines}</g>\n")
+    if leg.outcome is :crosses(crossing) {
+      news = "{index + 1}. {report.crossing_sentence(scene.paper, leg.end, crossing)}"
+    }
+  }
+
+  tally = text_line(report.tally_sentence(walk), "caption", y, 16.0)
+  shown.push("<g>{timeline.show_after(timeline.length)}{tally}</g>\n")
+  shown
 }
 
 // A line at the left margin, which shrinks if it's too long for the page.

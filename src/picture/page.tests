@@ -1,4 +1,5 @@
 import /src/samples { AntPlan, PaperPlan }
+import /src/scene { parse }
 
 fn scene_of(paper_plan: PaperPlan, ant_plan: AntPlan) -> Scene {
   row: List<Size> = List.filled_by(paper_plan.sheet_count, sheet => sheet)
@@ -44,4 +45,20 @@ test "both views color each leg by the ant's handedness" (
   expected = walk.finish(scene.paper).map(leg => leg.start.is_mirrored)
   expect pieces_between(draw(scene), "class='trail ", "'").map(class => class == "mirrored")
     == expected + expected
+}
+
+test "the captions tell the same story as the command" (paper_plan: PaperPlan, ant_plan: AntPlan) {
+  scene = scene_of(paper_plan, ant_plan)
+  svg = draw(scene).replace("&#39;", "'")
+  var is_about_ant = false
+  report.tell(scene, line => {
+    is_about_ant = is_about_ant or line.is_empty()
+    if is_about_ant and not line.is_empty() { expect svg.contains(">{line.trim()}</text>") }
+  })
+}
+
+test "a crossing is numbered twice on the sheets and once unrolled, unless there are many" {
+  doughnut = "sheets A\nglue A.left A.right\nglue A.top A.bottom\nant A at 1/2 1/7 slope"
+  expect draw(parse("{doughnut} 2/3")).count("class=\"badge") == 15
+  expect draw(parse("{doughnut} 12/13")).count("class=\"badge") == 0
 }
