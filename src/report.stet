@@ -71,7 +71,7 @@ pub fn near_repeat_sentence(ant: Ant, home: Ant) -> Text {
   var differences = List<Str>()
   if ant.is_mirrored != home.is_mirrored { differences.push("mirrored") }
   if ant.heading() != home.heading() { differences.push("heading another way") }
-  "It passes its starting point, but {differences.join(" and ")}, so the path hasn't closed."
+  "It passes its starting point, but {differences.join(" and ")}, so the path hasn't closed yet."
 }
 
 pub fn ending_sentence(paper: Paper, ant: Ant, ending: Ending) -> Text {

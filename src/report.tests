@@ -13,9 +13,9 @@ fn near_repeats(seams: Str, ant: Str) -> List<Text> {
 test "passing the starting point says what didn't repeat" {
   band = "glue A.left A.right twist"
   expect near_repeats(band, "1/2 1/3 slope 0") == []
-  expect near_repeats(band, "1/2 1/2 slope 0") == ["but mirrored, so the path hasn't closed."]
+  expect near_repeats(band, "1/2 1/2 slope 0") == ["but mirrored, so the path hasn't closed yet."]
   expect near_repeats("glue A.right A.top", "1/3 1/3 slope 0/2")
-    == ["but heading another way, so the path hasn't closed."]
+    == ["but heading another way, so the path hasn't closed yet."]
   expect near_repeats("glue A.right A.top twist", "2/3 1/3 slope 0")
-    == ["but mirrored and heading another way, so the path hasn't closed."]
+    == ["but mirrored and heading another way, so the path hasn't closed yet."]
 }

@@ -17,7 +17,7 @@ text { font-family: "Helvetica Neue", Arial, sans-serif; fill: #2b2a28 }
 .ghost { color: #55524b; opacity: .28 }
 .closed { fill: #58b947; fill-opacity: .15; stroke: #2c7a2a }
 .stopped { fill: #fff; fill-opacity: .6; stroke: #2b2a28; stroke-dasharray: 3 2.1 }
-.route { fill: none; stroke: currentColor; stroke-opacity: .3; stroke-dasharray: 2 3 }
+.route { fill: none; stroke: currentColor; stroke-opacity: .45; stroke-dasharray: 2 3 }
 .badge circle { fill: currentColor; stroke: #fff }
 .badge text { fill: #fff; font-size: 10px; font-weight: bold; text-anchor: middle }
 .alert { fill: #cf2440 }

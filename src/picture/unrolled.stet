@@ -11,7 +11,7 @@ pub fn extent(tiles: [Tile]) -> Extent {
   (width, height) = ((last.0 - first.0).abs(), (last.1 - first.1).abs())
 
   // From a tile's center, this leaves room for its edge and for an ant that hangs over it.
-  border = 0.67 + 0.02 * max(width, height)
+  border = 0.72 + 0.02 * max(width, height)
   Extent {
     left: min(first.0, last.0) - border,
     bottom: min(first.1, last.1) - border,
