@@ -40,10 +40,13 @@ fn run(options: Options) {
   text = read_description(options.description.path(), options.out?.path()).into_text()
     else fail SceneError { message: "the description isn't UTF-8 text" }
   described = scene.parse(text)
-  io.with_stdout(add => report.tell(described, line => add("{line}\n")))
+
+  // The picture comes first, since `| head` can end the program partway through the story.
   if options.out is some(out) {
     io.save_or_print(out.path(), add => add(page.draw(described)))
   }
+
+  io.with_stdout(add => report.tell(described, line => add("{line}\n")))
 }
 
 fn main() -> u8 {

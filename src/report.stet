@@ -98,7 +98,7 @@ pub fn tally_sentence(walk: Walk) -> Text {
     "even, so it isn't mirrored"
   }
 
-  "It crossed {seams}, {walk.twisted_crossings} with a twist. That's {verdict}."
+  "It crossed {seams}, {walk.twisted_crossings.with_commas()} with a twist. That's {verdict}."
 }
 
 fn slope(ant: Ant) -> Text { "slope {ant.heading().rise}/{ant.heading().run}" }

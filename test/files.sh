@@ -28,3 +28,8 @@ expect_refusal band -o band
 expect_refusal band -o link
 expect_refusal link -o band
 expect_refusal - -o band < band
+
+# The picture is saved even if nobody reads a long story to its end.
+printf 'sheets A\nglue A.left A.right\nant A at 1/2 1/3 slope 1/5000\n' > spiral
+"$PROGRAM" spiral -o spiral.svg | head -1 > story
+test -s spiral.svg
