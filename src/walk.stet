@@ -123,9 +123,28 @@ pub fn Walk.next_leg(edit self, paper: Paper) -> Leg? {
   leg
 }
 
+pub spec fn Leg.leads_to(self, ant: Ant) -> Bool {
+  @outcome is :crosses(crossing) and crossing.arrival == ant
+}
+
+pub spec fn are_connected(legs: [Leg]) -> Bool {
+  every index in 1..legs.size { legs[index - 1].leads_to(legs[index].start) }
+}
+
 // Walks to the end, and returns the legs that were left.
 pub fn Walk.finish(edit self, paper: Paper) -> List<Leg> {
+  claim @ending is not none
+  claim every leg in result { leg.is_right(paper, old @home) }
+  claim are_connected(result)
+
   var legs = List<Leg>()
-  while @next_leg(paper) is some(leg) { legs.push(leg) }
+  while @next_leg(paper) is some(leg) {
+    invariant @home == old @home and are_connected(legs)
+    invariant every done in legs { done.is_right(paper, @home) }
+    invariant if legs.size > 0 and @ending is none { legs[legs.size - 1].leads_to(@ant) }
+
+    legs.push(leg)
+  }
+
   legs
 }
