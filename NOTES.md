@@ -19,3 +19,13 @@
 5. In the unrolled view, the trail is one straight line.
 6. The surface gets its right name, however I cut it into sheets.
 7. The picture never overwrites my description.
+
+## Other rules
+- Sheets that aren't all connected are allowed. Each piece is named, and the picture's title is the
+  piece that the ant is on.
+- A description is refused if the start's two denominators, times the rise or the run, pass 2^63 - 1.
+- A sheet's name is one word, with no dot, `#` or control character. Capitals matter.
+- Slopes are printed as rise/run on the ant's current sheet, and aren't reduced.
+- The animation loops. The ant takes 2.4 seconds for a sheet's width, or hurries to finish in 90.
+- Crossings are numbered in the picture only if there are at most 24, and the sheets aren't tiny.
+- A viewer that doesn't animate shows the finished walk.
