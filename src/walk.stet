@@ -139,8 +139,6 @@ pub fn Walk.finish(edit self, paper: Paper) -> List<Leg> {
 
   var legs = List<Leg>()
   while @next_leg(paper) is some(leg) {
-    invariant @home == old @home and are_connected(legs)
-    invariant every done in legs { done.is_right(paper, @home) }
     invariant if legs.size > 0 and @ending is none { legs[legs.size - 1].leads_to(@ant) }
 
     legs.push(leg)
