@@ -23,7 +23,7 @@ pub type Ant {
   claim @x.resolution() == @y.resolution()
 
 // How many steps it takes to go the heading's whole rise and run.
-spec fn Axis.resolution(self) -> Int { @at.denominator * max(@pace.abs(), 1) }
+pub spec fn Axis.resolution(self) -> Int { @at.denominator * max(@pace.abs(), 1) }
 
 // Returns none if the denominators that it needs don't fit in an Int.
 pub fn Ant.place(sheet: Size, x: Fraction, y: Fraction, heading: Heading) -> Ant? {
@@ -90,12 +90,20 @@ fn Axis.advanced(self, steps: Int) -> Axis {
   Axis { ..self, at: Fraction { ..@at, numerator: @at.numerator + @pace.sign() * steps } }
 }
 
+pub spec fn Axis.is_ahead_of(self, before: Axis, steps: Int) -> Bool {
+  moved = @at.numerator - before.at.numerator
+  expected = if @pace > 0 { steps } else if @pace < 0 { -steps } else { 0 }
+  @pace == before.pace and @at.denominator == before.at.denominator and moved == expected
+}
+
 pub fn Ant.advanced(self, steps: Int) -> Ant {
   require 0 <= steps <= @steps_to_edge()
 
   // It moves exactly along its slope: dy * run == dx * rise, with the denominators multiplied out.
   claim (result.y.at.numerator - @y.at.numerator) * @x.at.denominator * @x.pace
     == (result.x.at.numerator - @x.at.numerator) * @y.at.denominator * @y.pace
+  claim result.sheet == @sheet and result.is_mirrored == @is_mirrored
+  claim result.x.is_ahead_of(@x, steps) and result.y.is_ahead_of(@y, steps)
 
   Ant { ..self, x: @x.advanced(steps), y: @y.advanced(steps) }
 }

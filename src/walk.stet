@@ -2,7 +2,7 @@
 //
 // Every walk ends. The ant has finitely many states and each crossing can be undone, so if nothing
 // stops it, the first state to come round again is the one that it started in.
-import ./ant { Ant }
+import ./ant { Ant, Axis }
 import ./paper { Edge, Paper, Seam }
 import ./square { Corner, Side }
 
@@ -78,6 +78,22 @@ pub type Walk {
   claim 0 <= @twisted_crossings <= @crossings
   claim (@ant.is_mirrored != @home.is_mirrored) == (@twisted_crossings % 2 == 1)
   claim if @ending is some(:closed) { @ant.repeats(@home) and @twisted_crossings % 2 == 0 }
+  claim @ant.x.resolution() == @home.x.resolution()
+
+// With its first heading, the ant has its first denominators, so it can't step over a repeat.
+pub proof fn repeats_fall_on_whole_steps(walk: Walk) {
+  require walk.ant.x.pace == walk.home.x.pace, walk.ant.y.pace == walk.home.y.pace
+  claim walk.ant.x.at.denominator == walk.home.x.at.denominator
+  claim walk.ant.y.at.denominator == walk.home.y.at.denominator
+
+  pace_sets_denominator(walk.ant.x, walk.home.x)
+  pace_sets_denominator(walk.ant.y, walk.home.y)
+}
+
+proof fn pace_sets_denominator(first: Axis, second: Axis) {
+  require first.pace == second.pace, first.resolution() == second.resolution()
+  claim first.at.denominator == second.at.denominator
+}
 
 pub fn Walk.new(home: Ant) -> Walk {
   require home.x.at.is_inside(), home.y.at.is_inside()
