@@ -2,7 +2,7 @@
 //
 // Every walk ends. The ant has finitely many states and each crossing can be undone, so if nothing
 // stops it, the first state to come round again is the one that it started in.
-import ./ant { Ant, Axis }
+import ./ant { Ant }
 import ./paper { Edge, Paper, Seam }
 import ./square { Corner, Side }
 
@@ -85,14 +85,6 @@ pub proof fn repeats_fall_on_whole_steps(walk: Walk) {
   require walk.ant.x.pace == walk.home.x.pace, walk.ant.y.pace == walk.home.y.pace
   claim walk.ant.x.at.denominator == walk.home.x.at.denominator
   claim walk.ant.y.at.denominator == walk.home.y.at.denominator
-
-  pace_sets_denominator(walk.ant.x, walk.home.x)
-  pace_sets_denominator(walk.ant.y, walk.home.y)
-}
-
-proof fn pace_sets_denominator(first: Axis, second: Axis) {
-  require first.pace == second.pace, first.resolution() == second.resolution()
-  claim first.at.denominator == second.at.denominator
 }
 
 pub fn Walk.new(home: Ant) -> Walk {
