@@ -2,6 +2,7 @@
 import ./ant { Ant, Heading }
 import ./fraction { Fraction }
 import ./paper { Edge, Paper }
+import ./scene { Scene }
 import ./square { Side }
 
 pub type SheetCount = Int where 1 <= it <= 5
@@ -34,10 +35,10 @@ pub fn one_sheet(seams: [(Side, Side, Bool)]) -> Paper {
   built
 }
 
-// An ant on the first sheet. Each pair is the top and the bottom of a fraction.
-pub fn ant_at(x: (Int, Int), y: (Int, Int), slope: (Int, Int)) -> Ant {
+// Each pair is the top and the bottom of a fraction.
+pub fn ant_at(x: (Int, Int), y: (Int, Int), slope: (Int, Int), sheet: Size = 0) -> Ant {
   Ant.place(
-    0,
+    sheet,
     Fraction { numerator: x.0, denominator: x.1 },
     Fraction { numerator: y.0, denominator: y.1 },
     Heading { rise: slope.0, run: slope.1 },
@@ -48,9 +49,22 @@ pub fn ant_at(x: (Int, Int), y: (Int, Int), slope: (Int, Int)) -> Ant {
 pub type Part = Int where 1 <= it <= 7
 pub type SmallPace = Int where -5 <= it <= 5
 
-pub data AntPlan { x: (Part, Part), y: (Part, Part), rise: SmallPace, run: SmallPace }
-  where rise != 0 or run != 0
+pub data AntPlan {
+  sheet_pick: u8,
+  x: (Part, Part),
+  y: (Part, Part),
+  rise: SmallPace,
+  run: SmallPace,
+} where rise != 0 or run != 0
 
-pub fn AntPlan.build(self) -> Ant {
-  ant_at((@x.0, @x.0 + @x.1), (@y.0, @y.0 + @y.1), (@rise, @run))
+pub fn AntPlan.sheet_in(self, paper: Paper) -> Size { Int(@sheet_pick) % paper.names.size }
+
+pub fn AntPlan.build(self, paper: Paper) -> Ant {
+  ant_at((@x.0, @x.0 + @x.1), (@y.0, @y.0 + @y.1), (@rise, @run), @sheet_in(paper))
+}
+
+// The sheets are in rows of two.
+pub fn scene_of(paper: Paper, plan: AntPlan) -> Scene {
+  sheets: List<Size> = List.filled_by(paper.names.size, sheet => sheet)
+  Scene { paper, rows: sheets.chunks(2).map(row => copy row), ant: plan.build(paper) }
 }

@@ -11,7 +11,8 @@ test "lines come in any order, with comments, blank lines and what Windows adds"
 }
 
 test "what's written is what's read" (paper_plan: PaperPlan, ant_plan: AntPlan) {
-  (paper, ant) = (paper_plan.build(), ant_plan.build())
+  paper = paper_plan.build()
+  ant = ant_plan.build(paper)
   var text = "sheets {paper.names.join(" ")}\n", written = Set<Size>()
   for edge in paper.edges() {
     if paper.seam_at(edge) is some(seam) and written.add(seam.number) {
@@ -20,7 +21,9 @@ test "what's written is what's read" (paper_plan: PaperPlan, ant_plan: AntPlan) 
     }
   }
 
-  scene = parse("{text}ant S0 at {ant.x.at} {ant.y.at} slope {ant_plan.rise}/{ant_plan.run}")
+  text.add("ant S{ant.sheet} at {ant.x.at} {ant.y.at} slope {ant_plan.rise}/{ant_plan.run}")
+  scene = parse(text)
+  expect scene.ant.sheet == ant.sheet
   expect "{scene.ant.x.at} {scene.ant.y.at}" == "{ant.x.at} {ant.y.at}"
   expect scene.ant.heading() == ant.heading()
   for edge in paper.edges() {

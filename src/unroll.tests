@@ -11,9 +11,10 @@ test "every leg lies on the first one's line, face down if the ant is mirrored" 
   paper_plan: PaperPlan,
   ant_plan: AntPlan,
 ) {
-  home = ant_plan.build()
+  paper = paper_plan.build()
+  home = ant_plan.build(paper)
   var walk = Walk.new(home)
-  legs = walk.finish(paper_plan.build())
+  legs = walk.finish(paper)
   for index, tile in tiles_of(legs) {
     for ant in [legs[index].start, legs[index].end] {
       (x, y) = tile.on_table(ant.x.at.to_float(), ant.y.at.to_float())

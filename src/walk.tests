@@ -38,7 +38,8 @@ test "missing a corner by less than a float can tell is still a miss" {
 // After each whole rise and run, the ant is at its starting place on one of the sheets, in one of
 // the 8 ways that a square can lie.
 test "every walk ends, within 8 laps for each sheet" (paper_plan: PaperPlan, ant_plan: AntPlan) {
-  walk = finished(paper_plan.build(), ant_plan.build())
+  paper = paper_plan.build()
+  walk = finished(paper, ant_plan.build(paper))
   expect walk.crossings <= 8 * paper_plan.sheet_count * (ant_plan.rise.abs() + ant_plan.run.abs())
 }
 
@@ -83,7 +84,7 @@ fn LaidSheet.neighbor(self, paper: Paper, exit: Int) -> LaidSheet? {
 fn model_walk(paper: Paper, plan: AntPlan) -> List<Text> {
   (x_parts, y_parts) = (plan.x.0 + plan.x.1, plan.y.0 + plan.y.1)
   size = x_parts * y_parts * max(plan.rise.abs(), 1) * max(plan.run.abs(), 1)
-  first = LaidSheet { sheet: 0, corners: [0, 1, 2, 3] }
+  first = LaidSheet { sheet: plan.sheet_in(paper), corners: [0, 1, 2, 3] }
   start = (size / x_parts * plan.x.0, size / y_parts * plan.y.0)
 
   var laid = first, x = start.0, y = start.1
@@ -106,7 +107,7 @@ fn model_walk(paper: Paper, plan: AntPlan) -> List<Text> {
 
 test "matches the slow model" (paper_plan: PaperPlan, ant_plan: AntPlan) {
   paper = paper_plan.build()
-  var walk = Walk.new(ant_plan.build()), story = List<Text>()
+  var walk = Walk.new(ant_plan.build(paper)), story = List<Text>()
   for leg in walk.finish(paper) {
     for ant in [leg.start, leg.end] {
       story.push("{ant.sheet} {ant.x.at} {ant.y.at} {ant.is_mirrored}")

@@ -1,10 +1,5 @@
-import /src/samples { AntPlan, PaperPlan }
+import /src/samples { AntPlan, PaperPlan, scene_of }
 import /src/scene { parse }
-
-fn scene_of(paper_plan: PaperPlan, ant_plan: AntPlan) -> Scene {
-  row: List<Size> = List.filled_by(paper_plan.sheet_count, sheet => sheet)
-  Scene { paper: paper_plan.build(), rows: [row], ant: ant_plan.build() }
-}
 
 // The text after each `opening`, up to the next `closing`.
 fn pieces_between(svg: Str, opening: Str, closing: Str) -> List<Text> {
@@ -19,7 +14,7 @@ test "the unrolled trail is drawn as one straight line, with the ant's slope" (
   paper_plan: PaperPlan,
   ant_plan: AntPlan,
 ) {
-  svg = draw(scene_of(paper_plan, ant_plan))
+  svg = draw(scene_of(paper_plan.build(), ant_plan))
   lines = pieces_between(try svg.cut_text("id=\"unrolled\"").1, "class='trail ", ">")
     .map(tag => numbers_in(pieces_between(tag, "points='", "'")[0]))
   (run, rise) = (F64(ant_plan.run), F64(ant_plan.rise))
@@ -40,7 +35,7 @@ test "both views color each leg by the ant's handedness" (
   paper_plan: PaperPlan,
   ant_plan: AntPlan,
 ) {
-  scene = scene_of(paper_plan, ant_plan)
+  scene = scene_of(paper_plan.build(), ant_plan)
   var walk = Walk.new(scene.ant)
   expected = walk.finish(scene.paper).map(leg => leg.start.is_mirrored)
   expect pieces_between(draw(scene), "class='trail ", "'").map(class => class == "mirrored")
@@ -48,7 +43,7 @@ test "both views color each leg by the ant's handedness" (
 }
 
 test "the captions tell the same story as the command" (paper_plan: PaperPlan, ant_plan: AntPlan) {
-  scene = scene_of(paper_plan, ant_plan)
+  scene = scene_of(paper_plan.build(), ant_plan)
   svg = draw(scene).replace("&#39;", "'")
   var is_about_ant = false
   report.tell(scene, line => {
