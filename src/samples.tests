@@ -25,6 +25,26 @@ pub fn PaperPlan.build(self) -> Paper {
   built
 }
 
+// Every way to glue this many sheets. There are 25 for one sheet, and 5,937 for two.
+pub fn every_paper(sheet_count: Size) -> List<Paper> {
+  blank = Paper.new(List.filled_by(sheet_count, sheet => "S{sheet}"))
+  every_gluing(blank, blank.edges())
+}
+
+fn every_gluing(paper: Paper, undecided: [Edge]) -> List<Paper> {
+  first = undecided.first() else return [paper]
+  var papers = every_gluing(paper, undecided[1..])
+  for second in undecided[1..] {
+    for is_twisted in [false, true] {
+      var glued = copy paper
+      glued.glue(first, second, is_twisted)
+      papers.append(every_gluing(glued, undecided[1..].filter(edge => edge != second)))
+    }
+  }
+
+  papers
+}
+
 // Each seam is two sides of the sheet, and whether it's twisted.
 pub fn one_sheet(seams: [(Side, Side, Bool)]) -> Paper {
   var built = Paper.new(["A"])
@@ -63,8 +83,27 @@ pub fn AntPlan.build(self, paper: Paper) -> Ant {
   ant_at((@x.0, @x.0 + @x.1), (@y.0, @y.0 + @y.1), (@rise, @run), @sheet_in(paper))
 }
 
+// These ants often hit a corner or pass their starting point, which generated ones seldom do.
+pub fn simple_ants() -> List<AntPlan> {
+  parts: List<(Part, Part)> = [(1, 1), (1, 2), (2, 1)]
+  var plans = List<AntPlan>()
+  for x in parts {
+    for y in parts {
+      for rise in -2..=2 {
+        for run in -2..=2 {
+          if rise != 0 or run != 0 { plans.push(AntPlan { sheet_pick: 0, x, y, rise, run }) }
+        }
+      }
+    }
+  }
+
+  plans
+}
+
 // The sheets are in rows of two.
 pub fn scene_of(paper: Paper, plan: AntPlan) -> Scene {
   sheets: List<Size> = List.filled_by(paper.names.size, sheet => sheet)
   Scene { paper, rows: sheets.chunks(2).map(row => copy row), ant: plan.build(paper) }
 }
+
+expect every_paper(1).size == 25

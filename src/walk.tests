@@ -1,5 +1,5 @@
-import ./fraction { Fraction }
-import ./samples { AntPlan, PaperPlan, ant_at, one_sheet }
+import ./model { Sighting, model_walk }
+import ./samples { AntPlan, PaperPlan, ant_at, every_paper, one_sheet, simple_ants }
 
 fn finished(paper: Paper, home: Ant) -> Walk {
   var walk = Walk.new(home)
@@ -43,82 +43,29 @@ test "every walk ends, within 8 laps for each sheet" (paper_plan: PaperPlan, ant
   expect walk.crossings <= 8 * paper_plan.sheet_count * (ant_plan.rise.abs() + ant_plan.run.abs())
 }
 
-// The slow model never turns the ant. It creeps along one line on a table, and lays each sheet down
-// in its way, by matching the corners of the glued edges.
-//
-// Corners are numbered counterclockwise from the bottom left, and side k runs from corner k.
-const corner_points = [(0, 0), (1, 0), (1, 1), (0, 1)]
-const sides: [Side; 4] = [:bottom, :right, :top, :left]
-
-// `corners[k]` is the corner of the sheet that lies at the table's corner k.
-data LaidSheet { sheet: Size, corners: [Int; 4] }
-
-// Says where a point on the table is on the sheet, and whether the sheet lies face down.
-fn LaidSheet.sighting(self, x: Int, y: Int, size: Int) -> Text {
-  origin = corner_points[@corners[0]]
-  right = corner_points[@corners[1]]
-  up = corner_points[@corners[3]]
-  sheet_x = origin.0 * (size - x - y) + right.0 * x + up.0 * y
-  sheet_y = origin.1 * (size - x - y) + right.1 * x + up.1 * y
-  at = [sheet_x, sheet_y].map(numerator => Fraction { numerator, denominator: size })
-  "{@sheet} {at[0]} {at[1]} {@corners[1] != (@corners[0] + 1) % 4}"
+fn Ant.summary(self) -> Text {
+  "{@sheet} {@x.at} {@y.at} {@heading().rise}/{@heading().run} {@is_mirrored}"
 }
 
-fn LaidSheet.neighbor(self, paper: Paper, exit: Int) -> LaidSheet? {
-  (first, second) = (@corners[exit], @corners[(exit + 1) % 4])
-  side = if second == (first + 1) % 4 { first } else { second }
-  seam = try paper.seam_at(Edge { sheet: @sheet, side: sides[side] })
-  entry = sides.find(seam.other.side) else panic("every side is listed")
+fn Sighting.summary(self) -> Text { "{@sheet} {@x} {@y} {@rise}/{@run} {@is_mirrored}" }
 
-  var corners = [0; 4]
-  for (corner, place) in [(first, exit + 3), (second, exit + 2)] {
-    glued = if (corner == side) == seam.is_twisted { entry } else { entry + 1 }
-    corners[place % 4] = glued % 4
-    corners[(place + 2) % 4] = (glued + 2) % 4
-  }
-
-  LaidSheet { sheet: seam.other.sheet, corners }
-}
-
-// Both ends of every leg, and then how the walk ended.
-fn model_walk(paper: Paper, plan: AntPlan) -> List<Text> {
-  (x_parts, y_parts) = (plan.x.0 + plan.x.1, plan.y.0 + plan.y.1)
-  size = x_parts * y_parts * max(plan.rise.abs(), 1) * max(plan.run.abs(), 1)
-  first = LaidSheet { sheet: plan.sheet_in(paper), corners: [0, 1, 2, 3] }
-  start = (size / x_parts * plan.x.0, size / y_parts * plan.y.0)
-
-  var laid = first, x = start.0, y = start.1
-  var story: List<Text> = [laid.sighting(x, y, size)]
-  loop {
-    x += plan.run
-    y += plan.rise
-    if (x, y) == start and laid == first { return story + [laid.sighting(x, y, size), "closed"] }
-    if 0 < x < size and 0 < y < size { continue }
-
-    story.push(laid.sighting(x, y, size))
-    if x % size == 0 and y % size == 0 { return story + ["corner"] }
-
-    exit = [y == 0, x == size, y == size, x == 0].find(true) else panic("it stepped over an edge")
-    laid = laid.neighbor(paper, exit) else return story + ["free edge"]
-    if exit % 2 == 0 { y = size - y } else { x = size - x }
-    story.push(laid.sighting(x, y, size))
-  }
+fn check_against_model(paper: Paper, plan: AntPlan) {
+  model = model_walk(paper, plan)
+  var walk = Walk.new(plan.build(paper))
+  legs = walk.finish(paper)
+  expect legs.map(leg => (leg.start.summary(), leg.near_repeat?.summary(), leg.end.summary()))
+    == model.legs.map(leg => (leg.start.summary(), leg.passing?.summary(), leg.end.summary()))
+  expect (model.ending, walk.ending) is (:closed, some(:closed))
+    | (:corner, some(:corner(_)))
+    | (:free_edge, some(:free_edge(_)))
 }
 
 test "matches the slow model" (paper_plan: PaperPlan, ant_plan: AntPlan) {
-  paper = paper_plan.build()
-  var walk = Walk.new(ant_plan.build(paper)), story = List<Text>()
-  for leg in walk.finish(paper) {
-    for ant in [leg.start, leg.end] {
-      story.push("{ant.sheet} {ant.x.at} {ant.y.at} {ant.is_mirrored}")
-    }
+  check_against_model(paper_plan.build(), ant_plan)
+}
+
+test "matches the slow model on every gluing of one sheet" {
+  for paper in every_paper(1) {
+    for plan in simple_ants() { check_against_model(paper, plan) }
   }
-
-  story.push(match try walk.ending {
-    :closed => "closed"
-    :corner(_) => "corner"
-    :free_edge(_) => "free edge"
-  })
-
-  expect story == model_walk(paper, ant_plan)
 }
