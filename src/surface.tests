@@ -1,5 +1,6 @@
-import ./samples { PaperPlan, one_sheet }
+import ./samples { PaperPlan, every_paper, one_sheet }
 import ./square { Side }
+import ./surface_model { ModelSurface, model_degrees, model_surface }
 
 fn names_of(paper: Paper) -> List<Text> { surfaces_of(paper).map(surface => surface.name()) }
 fn name_of_one_sheet(seams: [(Side, Side, Bool)]) -> Text { names_of(one_sheet(seams)).join(", ") }
@@ -99,4 +100,89 @@ fn halves(edge: Edge) -> List<Edge> {
 test "cutting the sheets smaller doesn't change a name" (plan: PaperPlan) {
   paper = plan.build()
   expect names_of(quartered(paper)) == names_of(paper)
+}
+
+fn check_against_model(paper: Paper) {
+  var expected = List<ModelSurface>()
+  for sheet in 0..paper.names.size {
+    expected.push_unique(model_surface(paper, sheet))
+    for corner in Corner.all {
+      (is_top, is_right) = (corner.name.starts_with("top"), corner.name.ends_with("right"))
+      expect 90 * corners_meeting_at(paper, sheet, corner)
+        == model_degrees(paper, sheet, is_top, is_right)
+    }
+  }
+
+  found = surfaces_of(paper).map(piece => ModelSurface {
+    sheets: piece.sheets,
+    vertices: piece.vertices,
+    edges: piece.edges,
+    rims: piece.rims,
+    is_one_sided: piece.is_one_sided,
+  })
+
+  expect found == expected
+}
+
+test "matches the slow model" (plan: PaperPlan) { check_against_model(plan.build()) }
+
+test "matches the slow model on every gluing of one or two sheets" {
+  for paper in every_paper(each(1, 2)) { check_against_model(paper) }
+}
+
+// A textbook makes each surface by gluing the edges of a polygon in groups such as these. The
+// polygon here is a strip of sheets, and its edges are listed counterclockwise.
+fn sphere_with(handles: Size, cross_caps: Size, holes: Size) -> Paper {
+  length = 2 * handles + cross_caps + 2 * holes + 1
+  var paper = strip(length, [], false)
+  var rim = List.filled_by(length, sheet => Edge { sheet, side: :bottom })
+  rim.push(Edge { sheet: length - 1, side: :right })
+  for sheet in reverse 0..length { rim.push(Edge { sheet, side: :top }) }
+  rim.push(Edge { sheet: 0, side: :left })
+
+  for _ in 0..handles {
+    paper.glue(rim[0], rim[2], false)
+    paper.glue(rim[1], rim[3], false)
+    rim.remove_range(0, 4)
+  }
+
+  for _ in 0..cross_caps {
+    paper.glue(rim[0], rim[1], true)
+    rim.remove_range(0, 2)
+  }
+
+  for _ in 0..holes {
+    paper.glue(rim[0], rim[3], false)
+    rim.remove_range(0, 4)
+  }
+
+  // Folding the last four edges shut adds nothing.
+  paper.glue(rim[0], rim[1], false)
+  paper.glue(rim[2], rim[3], false)
+  paper
+}
+
+// Beside a cross-cap, a handle is the same as two more of them.
+table textbook_name(handles: Int, cross_caps: Int) -> Text {
+  0 | 0 => "a sphere"
+  1 | 0 => "a doughnut (torus)"
+  _ | 0 => "a doughnut of {handles} holes"
+  0 | 1 => "a projective plane"
+  0 | 2 => "a Klein bottle"
+  _ | _ => "a surface of {cross_caps + 2 * handles} cross-caps"
+}
+
+test "a sphere with handles, cross-caps and holes gets the textbook's name" {
+  (handles, cross_caps, holes) = (each(0..4), each(0..4), each(0..5))
+  expected: Text = match (handles, cross_caps, holes) {
+    (0, 0, 1) => "a disc"
+    (0, 0, 2) => "a tube (cylinder)"
+    (0, 0, 3) => "a pair of pants"
+    (0, 1, 1) => "a one-sided band (Möbius strip)"
+    (_, _, 0) => textbook_name(handles, cross_caps)
+    (_, _, 1) => "{textbook_name(handles, cross_caps)} with 1 disc cut out"
+    else => "{textbook_name(handles, cross_caps)} with {holes} discs cut out"
+  }
+
+  expect names_of(sphere_with(handles, cross_caps, holes)) == [expected]
 }
