@@ -25,6 +25,29 @@ test "a walk around a one-sided band" with scenarios {
   })
 }
 
+test "a mirrored ant stays mirrored over a plain seam, and passes its starting point"
+    with scenarios {
+  input = "sheets A B\nglue A.right B.left\nglue B.right A.left twist\nant B at 1/3 1/2 slope 0"
+  story = """
+    The paper is a one-sided band (Möbius strip).
+    It is one-sided, with 1 rim and Euler characteristic 0 (4 vertices - 6 edges + 2 faces).
+
+    The ant starts on B at (1/3, 1/2), with slope 0/1.
+    1. It leaves B.right at 1/2 and reappears on A.left at 1/2, with slope 0/1, now mirrored.
+    2. It leaves A.right at 1/2 and reappears on B.left at 1/2, with slope 0/1, still mirrored.
+       It passes its starting point, but mirrored, so the path hasn't closed yet.
+    3. It leaves B.right at 1/2 and reappears on A.left at 1/2, with slope 0/1, no longer mirrored.
+    4. It leaves A.right at 1/2 and reappears on B.left at 1/2, with slope 0/1.
+
+    The path closes: position, heading and handedness all repeat.
+    It crossed 4 seams, 2 with a twist. That's even, so it isn't mirrored.
+
+    """
+  with_tool(() => {
+    expect run_command("-", input: input) == CommandResult { stdout: story }
+  })
+}
+
 test "a stop at a free edge, on one of two pieces" with scenarios {
   input = "sheets A B\nglue B.right B.left twist\nant B at 1/2 1/2 slope 1/2"
   story = """
