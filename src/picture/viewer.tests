@@ -1,5 +1,6 @@
 // Reads an SVG back as a viewer would, so that tests can ask what is shown, and where on the page.
-import html { Tag, Token }
+import html { Tag }
+import html/editing
 import ./geometry { Point }
 
 // An SVG transform: where the two unit vectors go, and where the origin goes.
@@ -98,15 +99,25 @@ pub fn select(shapes: [Shape], marks: Str) -> List<Shape> {
 }
 
 // What a viewer that doesn't animate shows.
-pub fn Picture.still(self) -> List<Shape> {
+pub fn Picture.still(self) -> List<Shape> { @frame(none) }
+
+// What's shown when this share of the animation's loop has gone by.
+pub fn Picture.frame(self, time: F64?) -> List<Shape> {
   var shapes = List<Shape>()
-  @show(0, Matrix {}, [], edit shapes)
+  @show(0, time, Matrix {}, [], edit shapes)
   shapes
 }
 
-fn Picture.show(self, index: Size, outer: Matrix, inherited: [Text], edit shapes: List<Shape>) {
+fn Picture.show(
+  self,
+  index: Size,
+  time: F64?,
+  outer: Matrix,
+  inherited: [Text],
+  edit shapes: List<Shape>,
+) {
   element = @elements[index]
-  tag = element.tag
+  tag = if time is some(now) { @animated(element, now) } else { element.tag }
   if tag.name is "defs" | "clippath" or tag.get("display") == "none" { return }
 
   var marks = copy inherited
@@ -115,8 +126,57 @@ fn Picture.show(self, index: Size, outer: Matrix, inherited: [Text], edit shapes
   to_page = outer.times(parse_transform(tag.get("transform") else ""))
   shapes.push(Shape { tag, text: element.text, to_page, marks: marks + [tag.name] })
 
-  for child in element.children { @show(child, to_page, marks, edit shapes) }
-  if tag.get("href") is some(link) { @show(@by_id[link[1..]], to_page, marks, edit shapes) }
+  var inside = List<Shape>()
+  for child in element.children { @show(child, time, to_page, marks, edit inside) }
+  if tag.get("href") is some(link) { @show(@by_id[link[1..]], time, to_page, marks, edit inside) }
+  if tag.get("clip-path") is some(url) {
+    clip = @elements[@elements[@by_id[url[5..url.size - 1]]].children[0]].tag
+    inside.retain(shape => covers(clip, to_page, shape.to_page.apply(0.0, 0.0)))
+  }
+
+  shapes.append(inside)
+}
+
+// A shape counts as cut off if its origin is. Only upright sheets have a clip.
+fn covers(rect: Tag, to_page: Matrix, point: Point) -> Bool {
+  sizes = ["x", "y", "width", "height"].map(name => numbers_in(rect.get(name) else "")[0])
+  first = to_page.apply(sizes[0], sizes[1])
+  last = to_page.apply(sizes[0] + sizes[2], sizes[1] + sizes[3])
+  first.x <= point.x <= last.x and first.y <= point.y <= last.y
+}
+
+// The element's tag, with the values that its animations give it. The ant's legs are left still.
+fn Picture.animated(self, element: Element, time: F64) -> Tag {
+  var tag = element.tag
+  for child in element.children {
+    animation = @elements[child].tag
+    times = numbers_in(animation.get("keytimes") else continue)
+    values = (animation.get("values") else "").split(';').list()
+    expect times.size == values.size and times.is_sorted() and times[0] == 0.0
+    key = times.find_last_where(each => each <= time) else panic("a time isn't negative")
+    var value: Text = values[key]
+    if animation.get("calcmode") != "discrete" {
+      share = (time - times[key]) / (times[key + 1] - times[key])
+      (first, last) = (numbers_in(values[key]), numbers_in(values[key + 1]))
+      value = List
+        .filled_by(first.size, at => (first[at] + share * (last[at] - first[at])).to_fixed(6))
+        .join(" ")
+    }
+
+    if animation.get("type") is some(kind) { value = "{kind}({value})" }
+    tag = editing.with_attribute(tag, animation.get("attributename") else "", value)
+  }
+
+  tag
+}
+
+// The lengths of the loops that the walk's animations repeat in.
+pub fn Picture.loop_seconds(self) -> List<F64> {
+  timed = @elements.filter(element => element.tag.get("keytimes") is not none)
+  expect timed.all(element => element.tag.get("repeatcount") == "indefinite")
+  Set.of(timed.filter_map(element => element.tag.get("dur")))
+    .keys()
+    .flat_map(dur => numbers_in(dur))
 }
 
 // Pixels are written to two places, and a sheet's art is enlarged up to 3.2 times.
