@@ -1,5 +1,6 @@
 #!/usr/bin/env python3
-# Plays the picture in a browser: in both views, an ant is always at the tip of the growing trail.
+# Plays pictures in a browser. In both views, an ant is always at the tip of the growing trail, and
+# the style sheet makes each thing look as the legend says.
 import os
 import pathlib
 import shutil
@@ -10,6 +11,12 @@ if not shutil.which("chromium"):
     pathlib.Path(os.environ["SKIP_FILE"]).write_text("there's no chromium")
     sys.exit(0)
 
+# Each is a description, how long its walk lasts at least, and whether the path closes.
+WALKS = [
+    ((pathlib.Path(__file__).parent.parent / "examples" / "klein.txt").read_text(), 18, True),
+    ("sheets A B\nglue A.right B.left\nglue B.right A.left twist\nant B at 1/2 1/5 slope 1/5", 9, False),
+]
+
 CHECK = """
 const svg = document.querySelector("svg");
 const isShown = node => node == svg
@@ -19,7 +26,7 @@ const problems = [];
 svg.pauseAnimations();
 for (const view of ["#sheets", "#unrolled"]) {
   let lastTip = new DOMPoint();
-  for (let time = 1.1; time < 18; time += 0.2) {
+  for (let time = 1.1; time < seconds; time += 0.2) {
     svg.setCurrentTime(time);
     const line = [...svg.querySelectorAll(`${view} .trail`)]
       .findLast(each => gap(each.animatedPoints[0], each.animatedPoints[1]) > 0);
@@ -32,17 +39,42 @@ for (const view of ["#sheets", "#unrolled"]) {
     lastTip = tip;
   }
 }
+
+const all = selector => [...svg.querySelectorAll(selector)];
+const sample = words => all("text").find(text => text.textContent == words).previousElementSibling;
+const isDashed = node => getComputedStyle(node).strokeDasharray != "none";
+const check = (isTrue, problem) => isTrue || problems.push(problem);
+check(isDashed(sample("twisted seam")) && all(".twisted").every(isDashed), "a twist is solid");
+check(![sample("plain seam"), ...all(".seam:not(.twisted)")].some(isDashed), "a plain seam is dashed");
+for (const [words, property, alike, unlike] of [
+  ["sheet and ant seen from behind", "fill", ".back", ".front"],
+  ["leaf on its left", "color", ".trail.unmirrored", ".trail.mirrored"],
+  ["mirrored: leaf on its right", "color", ".trail.mirrored", ".trail.unmirrored"],
+]) {
+  const matches = node => getComputedStyle(node)[property] == getComputedStyle(sample(words))[property];
+  check(all(alike).every(matches) && !all(unlike).some(matches), `${alike} isn't as in the legend`);
+}
+const rings = all(".closed, .stopped");
+check(rings.length == 2 && rings.every(ring => isDashed(ring) != closes), "the ring is wrong");
+
+// The leaf is all that makes the ant reach further to one side of its path than to the other.
+const art = svg.querySelector("#body").getBBox();
+check(-art.y > 2 * (art.y + art.height), "the leaf isn't on the ant's left");
+check(sample("leaf on its left").getCTM().d > 0, "the legend's ant is flipped");
+check(sample("mirrored: leaf on its right").getCTM().d < 0, "the legend's mirrored ant isn't flipped");
 document.body.textContent = `${problems.length} problems. ${problems.join(", ")}`;
 """
 
-example = pathlib.Path(__file__).parent.parent / "examples" / "klein.txt"
-subprocess.run([os.environ["PROGRAM"], example, "-o", "klein.svg"], check=True, capture_output=True)
-svg = pathlib.Path("klein.svg").read_text("utf-8")
-page = pathlib.Path("page.html").absolute()
-script = f"onload = () => setTimeout(() => {{ {CHECK} }})"  # An SVG's clock starts after onload.
-page.write_text(f"<meta charset=utf-8><body>{svg}<script>{script}</script>", "utf-8")
-browser = ["chromium", "--headless", "--no-sandbox", "--user-data-dir=profile", "--dump-dom"]
-browser.append("--virtual-time-budget=1000")
-shown = subprocess.run(browser + [page.as_uri()], capture_output=True, timeout=120).stdout
-if b"<body>0 problems." not in shown:
-    sys.exit(f"the animation is wrong: {shown[:1000]}")
+for description, seconds, closes in WALKS:
+    command = [os.environ["PROGRAM"], "-", "-o", "walk.svg"]
+    subprocess.run(command, input=description.encode(), check=True, capture_output=True)
+    svg = pathlib.Path("walk.svg").read_text("utf-8")
+    page = pathlib.Path("page.html").absolute()
+    script = f"const seconds = {seconds}, closes = {str(closes).lower()};"
+    script += f"onload = () => setTimeout(() => {{ {CHECK} }})"  # An SVG's clock starts after onload.
+    page.write_text(f"<meta charset=utf-8><body>{svg}<script>{script}</script>", "utf-8")
+    browser = ["chromium", "--headless", "--no-sandbox", "--user-data-dir=profile", "--dump-dom"]
+    browser.append("--virtual-time-budget=1000")
+    shown = subprocess.run(browser + [page.as_uri()], capture_output=True, timeout=120).stdout
+    if b"<body>0 problems." not in shown:
+        sys.exit(f"the picture is wrong for\n{description}\n{shown[:1000]}")
