@@ -25,6 +25,15 @@ pub type Ant {
 // How many steps it takes to go the heading's whole rise and run.
 pub spec fn Axis.resolution(self) -> Int { @at.denominator * max(@pace.abs(), 1) }
 
+spec fn Axis.is_like(self, other: Axis) -> Bool {
+  @at.denominator == other.at.denominator and @pace.abs() == other.pace.abs()
+}
+
+// A seam can swap an ant's two axes or reverse them, but changes them in no other way.
+pub spec fn Ant.has_axes_of(self, other: Ant) -> Bool {
+  (@x.is_like(other.x) and @y.is_like(other.y)) or (@x.is_like(other.y) and @y.is_like(other.x))
+}
+
 // Returns none if the denominators that it needs don't fit in an Int.
 pub fn Ant.place(sheet: Size, x: Fraction, y: Fraction, heading: Heading) -> Ant? {
   claim if result is some(ant) {
@@ -32,6 +41,9 @@ pub fn Ant.place(sheet: Size, x: Fraction, y: Fraction, heading: Heading) -> Ant
   }
 
   claim if result is some(ant) { ant.x.at.equals(x) and ant.y.at.equals(y) }
+  claim (result is none)
+    == (x.denominator * y.denominator * max(heading.rise.abs(), heading.run.abs())
+      > Int.max_value())
 
   x_factor = try y.denominator.checked_mul(max(heading.rise.abs(), 1))
   y_factor = try x.denominator.checked_mul(max(heading.run.abs(), 1))

@@ -3,6 +3,7 @@
 // Every walk ends. The ant has finitely many states and each crossing can be undone, so if nothing
 // stops it, the first state to come round again is the one that it started in.
 import ./ant { Ant }
+import ./fraction { Fraction }
 import ./paper { Edge, Paper, Seam }
 import ./square { Corner, Side }
 
@@ -43,8 +44,28 @@ pub spec fn Leg.is_right(self, paper: Paper, home: Ant) -> Bool {
   }
 }
 
+// A near repeat really is one, and every visit to the starting point either is one or closes the
+// path.
+pub spec fn Leg.has_right_near_repeat(self, home: Ant) -> Bool {
+  is_real = if @near_repeat is some(ant) {
+    ant.is_at_place_of(home)
+      and not ant.repeats(home)
+      and any steps in 1..=@start.steps_to_edge() { ant == @start.advanced(steps) }
+  } else {
+    true
+  }
+
+  is_real and every steps in 1..=@start.steps_to_edge() {
+    there = @start.advanced(steps)
+    if there.is_at_place_of(home) {
+      if @outcome is :ends(:closed) { @end == there } else { @near_repeat == there }
+    }
+  }
+}
+
 fn leg_from(start: Ant, paper: Paper, home: Ant) -> Leg {
   claim result.start == start and result.is_right(paper, home)
+  claim result.has_right_near_repeat(home)
 
   back_home = start.steps_to_place_of(home).map(steps => start.advanced(steps))
   if back_home is some(ant)
@@ -79,12 +100,21 @@ pub type Walk {
   claim (@ant.is_mirrored != @home.is_mirrored) == (@twisted_crossings % 2 == 1)
   claim if @ending is some(:closed) { @ant.repeats(@home) and @twisted_crossings % 2 == 0 }
   claim @ant.x.resolution() == @home.x.resolution()
+  claim @ant.has_axes_of(@home)
 
 // With its first heading, the ant has its first denominators, so it can't step over a repeat.
 pub proof fn repeats_fall_on_whole_steps(walk: Walk) {
   require walk.ant.x.pace == walk.home.x.pace, walk.ant.y.pace == walk.home.y.pace
   claim walk.ant.x.at.denominator == walk.home.x.at.denominator
   claim walk.ant.y.at.denominator == walk.home.y.at.denominator
+}
+
+// Whichever way it's turned, the ant's denominators are multiples of those of the place that it was
+// given, so it can't step over a near repeat either.
+pub proof fn start_falls_on_whole_steps(walk: Walk, x: Fraction, y: Fraction) {
+  require Ant.place(walk.home.sheet, x, y, walk.home.heading()) == walk.home
+  claim walk.ant.x.at.denominator % x.denominator == 0
+  claim walk.ant.y.at.denominator % y.denominator == 0
 }
 
 pub fn Walk.new(home: Ant) -> Walk {
@@ -102,6 +132,7 @@ pub fn Walk.next_leg(edit self, paper: Paper) -> Leg? {
   claim (result is none) == (old @ending is not none)
   claim if result is none { self == old self }
   claim if result is some(leg) { leg.start == old @ant and leg.is_right(paper, @home) }
+  claim if result is some(leg) { leg.has_right_near_repeat(@home) }
   claim if result is some(leg) {
     match leg.outcome {
       :ends(ending) => self == Walk { ..old self, ant: leg.end, ending }
@@ -143,6 +174,7 @@ pub spec fn are_connected(legs: [Leg]) -> Bool {
 pub fn Walk.finish(edit self, paper: Paper) -> List<Leg> {
   claim @ending is not none
   claim every leg in result { leg.is_right(paper, old @home) }
+  claim every leg in result { leg.has_right_near_repeat(old @home) }
   claim are_connected(result)
 
   var legs = List<Leg>()
