@@ -73,6 +73,8 @@ pub fn Ant.across(self, side: Side) -> Axis {
   if side.is_vertical { @x } else { @y }
 }
 
+pub fn Ant.is_inside(self) -> Bool { @x.at.is_inside() and @y.at.is_inside() }
+
 // Whether the ant stands on this side of its sheet.
 pub fn Ant.is_on(self, side: Side) -> Bool {
   at = @across(side).at

@@ -22,9 +22,7 @@ data Line { number: Int, words: List<Str> }
 type SheetNumbers = Map<Text, Size>
 
 pub fn parse(text: Str) -> Scene {
-  claim if succeeds {
-    result.ant.x.at.is_inside() and result.ant.y.at.is_inside() and not result.ant.is_mirrored
-  }
+  claim if succeeds { result.ant.is_inside() and not result.ant.is_mirrored }
 
   lines = lines_of(text)
   var sheets: SheetNumbers = Map(), rows = List<List<Size>>()

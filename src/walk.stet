@@ -96,6 +96,8 @@ pub type Walk {
   pub readonly twisted_crossings: Int = 0,
   pub readonly ending: Ending? = none,
 }
+  claim @home.is_inside()
+  claim if @crossings == 0 and @ending is none { @ant == @home }
   claim 0 <= @twisted_crossings <= @crossings
   claim (@ant.is_mirrored != @home.is_mirrored) == (@twisted_crossings % 2 == 1)
   claim if @ending is some(:closed) { @ant.repeats(@home) and @twisted_crossings % 2 == 0 }
@@ -118,7 +120,7 @@ pub proof fn start_falls_on_whole_steps(walk: Walk, x: Fraction, y: Fraction) {
 }
 
 pub fn Walk.new(home: Ant) -> Walk {
-  require home.x.at.is_inside(), home.y.at.is_inside()
+  require home.is_inside()
   claim result.home == home
     and result.ant == home
     and result.crossings == 0
@@ -170,16 +172,39 @@ pub spec fn are_connected(legs: [Leg]) -> Bool {
   every index in 1..legs.size { legs[index - 1].leads_to(legs[index].start) }
 }
 
-// Walks to the end, and returns the legs that were left.
+pub spec fn Leg.crosses_twist(self) -> Bool {
+  @outcome is :crosses(crossing) and crossing.seam.is_twisted
+}
+
+// These are the first legs of the walk that begins as `home`, with none left out.
+pub spec fn begin_walk(legs: [Leg], paper: Paper, home: Ant) -> Bool {
+  (legs.size == 0 or legs[0].start == home)
+    and are_connected(legs)
+    and every leg in legs { leg.is_right(paper, home) }
+}
+
+// Walks from the start to the end, and returns every leg.
 pub fn Walk.finish(edit self, paper: Paper) -> List<Leg> {
-  claim @ending is not none
-  claim every leg in result { leg.is_right(paper, old @home) }
-  claim every leg in result { leg.has_right_near_repeat(old @home) }
-  claim are_connected(result)
+  require @crossings == 0, @ending is none
+  claim @home == old @home
+  claim result.size == @crossings + 1 and begin_walk(result, paper, @home)
+  claim result.last() is some(last)
+    and last.outcome is :ends(ending)
+    and @ending == ending
+    and @ant == last.end
+  claim @twisted_crossings == result.count(leg => leg.crosses_twist())
+  claim every leg in result { leg.has_right_near_repeat(@home) }
 
   var legs = List<Leg>()
   while @next_leg(paper) is some(leg) {
+    invariant @home == old @home and begin_walk(legs, paper, @home)
+    invariant legs.size == @crossings + if @ending is none { 0 } else { 1 }
     invariant if legs.size > 0 and @ending is none { legs[legs.size - 1].leads_to(@ant) }
+    invariant if @ending is some(ending) {
+      legs[legs.size - 1].outcome == :ends(ending) and legs[legs.size - 1].end == @ant
+    }
+
+    invariant @twisted_crossings == legs.count(each => each.crosses_twist())
 
     legs.push(leg)
   }
