@@ -12,6 +12,7 @@ pub type Paper { pub readonly names: List<Text>, seams: Map<Edge, Seam> }
   claim every edge, seam in @seams {
     seam.other != edge and @seams.get(seam.other) == Seam { ..seam, other: edge }
   }
+  claim every edge, _ in @seams { edge.sheet < @names.size }
 
 pub type GlueError = same_edge | already_glued(Edge)
 

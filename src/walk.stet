@@ -1,8 +1,7 @@
 // Follows the ant from seam to seam, until its path closes or something stops it.
-//
-// Every walk ends. The ant has finitely many states and each crossing can be undone, so if nothing
-// stops it, the first state to come round again is the one that it started in.
-import ./ant { Ant }
+part proofs/walk
+
+import ./ant { Ant, crossing_can_be_undone }
 import ./fraction { Fraction }
 import ./paper { Edge, Paper, Seam }
 import ./square { Corner, Side }
@@ -183,9 +182,35 @@ pub spec fn begin_walk(legs: [Leg], paper: Paper, home: Ant) -> Bool {
     and every leg in legs { leg.is_right(paper, home) }
 }
 
+pub spec fn places_on_edge(home: Ant) -> Int { max(home.x.at.denominator, home.y.at.denominator) }
+
+// For each place along an edge, there are 32 ways to enter a sheet: by 4 sides, with 4 headings and
+// with either handedness.
+pub spec fn most_crossings(paper: Paper, home: Ant) -> Int {
+  32 * paper.names.size * places_on_edge(home)
+}
+
+// The ant never reappears in the same way twice, so however it's followed, it runs out of
+// crossings.
+pub proof fn every_walk_ends(legs: [Leg], paper: Paper, home: Ant) {
+  require home.is_inside(), begin_walk(legs, paper, home)
+  claim legs.all_distinct(leg => leg.start)
+  claim legs.size - 1 <= most_crossings(paper, home)
+
+  prove every later in 0..legs.size {
+    every earlier in 0..later { legs[later].start != legs[earlier].start }
+  } by {
+    legs_begin_differently(legs, earlier, later, paper, home)
+  }
+
+  if legs.size > 0 { count_arrivals(legs, paper, home) }
+}
+
 // Walks from the start to the end, and returns every leg.
 pub fn Walk.finish(edit self, paper: Paper) -> List<Leg> {
   require @crossings == 0, @ending is none
+  claim terminates
+  claim @crossings <= most_crossings(paper, @home)
   claim @home == old @home
   claim result.size == @crossings + 1 and begin_walk(result, paper, @home)
   claim result.last() is some(last)
@@ -206,7 +231,11 @@ pub fn Walk.finish(edit self, paper: Paper) -> List<Leg> {
 
     invariant @twisted_crossings == legs.count(each => each.crosses_twist())
 
+    invariant legs.size - 1 <= most_crossings(paper, @home)
+    decreases most_crossings(paper, @home) + 1 - legs.size
+
     legs.push(leg)
+    proof every_walk_ends(legs, paper, @home)
   }
 
   legs
