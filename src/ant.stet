@@ -36,6 +36,7 @@ pub spec fn Ant.has_axes_of(self, other: Ant) -> Bool {
 
 // Returns none if the denominators that it needs don't fit in an Int.
 pub fn Ant.place(sheet: Size, x: Fraction, y: Fraction, heading: Heading) -> Ant? {
+  claim never panics
   claim if result is some(ant) {
     ant.sheet == sheet and ant.heading() == heading and not ant.is_mirrored
   }

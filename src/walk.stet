@@ -63,6 +63,7 @@ pub spec fn Leg.has_right_near_repeat(self, home: Ant) -> Bool {
 }
 
 fn leg_from(start: Ant, paper: Paper, home: Ant) -> Leg {
+  claim never panics
   claim result.start == start and result.is_right(paper, home)
   claim result.has_right_near_repeat(home)
 
