@@ -46,6 +46,8 @@ pub fn Paper.glue(edit self, first: Edge, second: Edge, is_twisted: Bool) {
 
 // Every edge of every sheet, whether it's glued or free.
 pub fn Paper.edges(self) -> List<Edge> {
+  claim every edge: Edge { result.has(edge) == (edge.sheet < @names.size) }
+
   var edges = List<Edge>()
   for sheet in 0..@names.size {
     for side in Side.all { edges.push(Edge { sheet, side }) }

@@ -23,3 +23,17 @@ pub table ends_of(side: Side) -> (Corner, Corner) {
   :bottom => (:bottom_left, :bottom_right)
   :top    => (:top_left, :top_right)
 }
+
+pub proof fn ends_are_in_order(side: Side) {
+  spec first = ends_of(side).0
+  spec last = ends_of(side).1
+  claim if side.is_vertical {
+    first.vertical_side == last.vertical_side == side
+      and not first.horizontal_side.is_far
+      and last.horizontal_side.is_far
+  } else {
+    first.horizontal_side == last.horizontal_side == side
+      and not first.vertical_side.is_far
+      and last.vertical_side.is_far
+  }
+}

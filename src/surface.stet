@@ -1,8 +1,10 @@
 // Works out which surfaces the glued sheets make. By the classification of surfaces, three things
 // settle that: whether it's one-sided, its Euler characteristic, and its number of rims.
-import graph { UnionFind }
-import ./paper { Edge, Paper }
-import ./square { Corner, ends_of }
+import ./joins {
+  back, corner_number, corner_numbers, front, joined_by_free_edges, joined_corners, joined_faces,
+}
+import ./paper { Paper }
+import ./square { Corner }
 
 // One connected piece of the paper. A rim is a closed loop of free edges.
 pub data Surface {
@@ -78,52 +80,4 @@ pub fn surfaces_of(paper: Paper) -> List<Surface> {
 pub fn corners_meeting_at(paper: Paper, sheet: Size, corner: Corner) -> Int {
   vertices = joined_corners(paper)
   vertices.count(vertex => vertex == vertices[corner_number(sheet, corner)])
-}
-
-fn front(sheet: Size) -> Size { 2 * sheet }
-fn back(sheet: Size) -> Size { 2 * sheet + 1 }
-fn corner_number(sheet: Size, corner: Corner) -> Size { 4 * sheet + Int(corner) }
-
-fn corner_numbers(edge: Edge) -> (Size, Size) {
-  (first, last) = ends_of(edge.side)
-  (corner_number(edge.sheet, first), corner_number(edge.sheet, last))
-}
-
-// Labels the fronts and backs of sheets, alike if paint could spread from one to the other.
-fn joined_faces(paper: Paper) -> List<Size> {
-  var faces = UnionFind.new()
-  for edge in paper.edges() {
-    seam = paper.seam_at(edge) else continue
-    other = seam.other.sheet
-    _ = faces.union(front(edge.sheet), if seam.is_twisted { back(other) } else { front(other) })
-    _ = faces.union(back(edge.sheet), if seam.is_twisted { front(other) } else { back(other) })
-  }
-
-  faces.labels(2 * paper.names.size)
-}
-
-// Labels each corner with the vertex that the glue makes it part of.
-fn joined_corners(paper: Paper) -> List<Size> {
-  var corners = UnionFind.new()
-  for edge in paper.edges() {
-    seam = paper.seam_at(edge) else continue
-    (first, last) = corner_numbers(edge)
-    (other_first, other_last) = corner_numbers(seam.other)
-    _ = corners.union(first, if seam.reverses(edge.side) { other_last } else { other_first })
-    _ = corners.union(last, if seam.reverses(edge.side) { other_first } else { other_last })
-  }
-
-  corners.labels(4 * paper.names.size)
-}
-
-// Labels the vertices, alike if they are on the same rim.
-fn joined_by_free_edges(paper: Paper, vertices: [Size]) -> List<Size> {
-  var rims = UnionFind.new()
-  for edge in paper.edges() {
-    if paper.seam_at(edge) is not none { continue }
-    (first, last) = corner_numbers(edge)
-    _ = rims.union(vertices[first], vertices[last])
-  }
-
-  rims.labels(vertices.size)
 }
