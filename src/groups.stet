@@ -1,4 +1,4 @@
-// Sorts numbered things into groups. A list of labels has one for each thing,
+// Sorts numbered things into groups, and counts groups. A list of labels has one for each thing,
 // and things are in the same group if their labels are equal.
 import graph { UnionFind }
 
@@ -48,4 +48,69 @@ pub fn label_groups(count: Size, links: [Link]) -> List<Size> {
   groups.labels(count)
 }
 
+pub spec fn members_of(label: Int, labels: [Int]) -> [Int] {
+  range_list(0, labels.size).filter(thing => labels.get(thing) == label)
+}
+
+// There's one list for each thing whose own number labels it, with all the things in its group.
+pub spec fn are_the_groups(groups: [List<Size>], labels: [Int]) -> Bool {
+  leaders = range_list(0, labels.size).filter(thing => labels.get(thing) == thing)
+  groups.size == leaders.size
+    and every index in 0..groups.size { groups[index] == members_of(leaders[index], labels) }
+}
+
+pub fn list_groups(labels: [Size]) -> List<List<Size>> {
+  claim are_the_groups(result, labels)
+
+  things: List<Size> = List.filled_by(labels.size, thing => thing)
+  prove things == range_list(0, labels.size)
+  by_label = things.group_by(thing => labels[thing])
+  leaders = things.filter(thing => labels[thing] == thing)
+  prove leaders == range_list(0, labels.size).filter(thing => labels.get(thing) == thing)
+  prove every leader in leaders { by_label[leader] == members_of(leader, labels) } by {
+    prove by_label[leader] == things.filter(thing => labels[thing] == leader)
+    filter_same(things, thing => labels[thing] == leader, thing => labels.get(thing) == leader)
+    prove things.filter(thing => labels.get(thing) == leader)
+      == range_list(0, labels.size).filter(thing => labels.get(thing) == leader)
+  }
+
+  leaders.map(leader => copy by_label[leader])
+}
+
+pub proof fn nothing_is_left_out(groups: [List<Size>], labels: [Int], thing: Int) {
+  require are_the_groups(groups, labels), 0 <= thing < labels.size
+  require labels.get(labels[thing]) == labels[thing]
+  claim any group in groups { group.has(thing) }
+
+  leaders = range_list(0, labels.size).filter(each => labels.get(each) == each)
+  prove range_list(0, labels.size)[labels[thing]] == labels[thing]
+  prove leaders.has(labels[thing])
+  prove range_list(0, labels.size)[thing] == thing
+  prove members_of(labels[thing], labels).has(thing)
+  if leaders.find(labels[thing]) is some(index) { prove groups[index].has(thing) }
+}
+
+// Each label is counted where it first appears.
+pub spec fn different_count(labels: [Int]) -> Int {
+  last = labels.last() else return 0
+  earlier = labels[..labels.size - 1]
+  different_count(earlier) + Int(not earlier.has(last))
+}
+
+pub fn count_groups(labels: [Size]) -> Int {
+  claim result == different_count(labels)
+
+  var seen = Set<Size>()
+  for done, label in labels {
+    invariant seen.size == different_count(labels[..done])
+    invariant every each: Size { seen.has(each) == labels[..done].has(each) }
+
+    _ = seen.add(label)
+  }
+
+  seen.size
+}
+
 expect label_groups(5, [Link(4, 3), Link(1, 4)]) == [0, 1, 2, 1, 1]
+
+expect count_groups([0, 1, 2, 1, 1]) == 3

@@ -13,6 +13,35 @@ pub fn corner_numbers(edge: Edge) -> (Size, Size) {
   (corner_number(edge.sheet, first), corner_number(edge.sheet, last))
 }
 
+spec fn seam_is_within(pieces: [Int], edge: Edge, paper: Paper) -> Bool {
+  seam = paper.seam_at(edge) else return true
+  pieces.get(edge.sheet) == pieces.get(seam.other.sheet)
+}
+
+pub spec fn are_piece_labels(labels: [Int], paper: Paper) -> Bool {
+  are_forced_by(labels, paper.names.size, pieces => every edge: Edge {
+    seam_is_within(pieces, edge, paper)
+  })
+}
+
+// Labels the sheets, alike if they are in one connected piece.
+pub fn joined_sheets(paper: Paper) -> List<Size> {
+  claim are_piece_labels(result, paper)
+
+  edges = paper.edges()
+  var links = List<Link>()
+  for done, edge in edges {
+    invariant every pieces: [Int] {
+      keeps_links(pieces, links)
+        == every each in edges[..done] { seam_is_within(pieces, each, paper) }
+    }
+
+    if paper.seam_at(edge) is some(seam) { links.push(Link(edge.sheet, seam.other.sheet)) }
+  }
+
+  label_groups(paper.names.size, links)
+}
+
 // Paint crosses a plain seam from front to front, and a twisted one from front to back.
 spec fn paint_crosses(colors: [Int], edge: Edge, paper: Paper) -> Bool {
   seam = paper.seam_at(edge) else return true

@@ -4,6 +4,10 @@ import ./square { Side }
 // `sheet` is a position in the paper's list of names.
 pub data Edge { sheet: Size, side: Side }
 
+pub fn Edge.comes_before(self, other: Edge) -> Bool {
+  (@sheet, Int(@side)) < (other.sheet, Int(other.side))
+}
+
 // A seam, as seen from one of its two edges. Seams are numbered from 0 as they are glued.
 pub data Seam { number: Size, other: Edge, is_twisted: Bool }
 

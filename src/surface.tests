@@ -1,6 +1,5 @@
-import ./paper { Edge }
 import ./samples { PaperPlan, every_paper, one_sheet }
-import ./square { Side, ends_of }
+import ./square { ends_of }
 import ./surface_model { ModelSurface, model_degrees, model_surface }
 
 fn names_of(paper: Paper) -> List<Text> { surfaces_of(paper).map(surface => surface.name()) }

@@ -81,8 +81,7 @@ fn edge_art(paper: Paper, edge: Edge) -> Html {
 
 // A seam's two arrows lie on each other when it's glued. The earlier edge's points right or up.
 fn points_forward(edge: Edge, seam: Seam) -> Bool {
-  (edge.sheet, Int(edge.side)) < (seam.other.sheet, Int(seam.other.side))
-    or not seam.reverses(edge.side)
+  edge.comes_before(seam.other) or not seam.reverses(edge.side)
 }
 
 pub fn copy_of(sheet: Size, placement: Placement, is_face_down: Bool) -> Html {
