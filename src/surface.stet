@@ -43,6 +43,43 @@ fn closed_name(is_one_sided: Bool, genus: Int) -> Text {
   if is_one_sided { "a surface of {genus} cross-caps" } else { "a doughnut of {genus} holes" }
 }
 
+// Beside a cross-cap, a handle is the same as two more of them.
+spec fn textbook_closed_name(handles: Int, cross_caps: Int) -> Text {
+  match (handles, cross_caps) {
+    (0, 0) => "a sphere"
+    (1, 0) => "a doughnut (torus)"
+    (_, 0) => "a doughnut of {handles} holes"
+    (0, 1) => "a projective plane"
+    (0, 2) => "a Klein bottle"
+    else => "a surface of {cross_caps + 2 * handles} cross-caps"
+  }
+}
+
+spec fn textbook_name(handles: Int, cross_caps: Int, holes: Int) -> Text {
+  match (handles, cross_caps, holes) {
+    (0, 0, 1) => "a disc"
+    (0, 0, 2) => "a tube (cylinder)"
+    (0, 0, 3) => "a pair of pants"
+    (0, 1, 1) => "a one-sided band (Möbius strip)"
+    (_, _, 0) => textbook_closed_name(handles, cross_caps)
+    else =>
+      "{textbook_closed_name(handles, cross_caps)} with {holes.with_noun("disc", "discs")} cut out"
+  }
+}
+
+// A surface that has the facts of a sphere with these handles, cross-caps and holes gets its name.
+pub proof fn name_follows_classification(
+  surface: Surface,
+  handles: Size,
+  cross_caps: Size,
+  holes: Size,
+) {
+  require surface.is_one_sided == (cross_caps > 0), surface.rims == holes
+  require surface.vertices - surface.edges + surface.sheets.size
+    == 2 - 2 * handles - cross_caps - holes
+  claim surface.name() == textbook_name(handles, cross_caps, holes)
+}
+
 // What the glue has joined: sheets into pieces, their fronts and backs into faces, their corners
 // into vertices, and vertices into rims.
 pub data Labels { pieces: List<Size>, faces: List<Size>, vertices: List<Size>, rims: List<Size> }
@@ -171,6 +208,11 @@ fn surface_of(sheets: [Size], paper: Paper, labels: Labels) -> Surface {
 
 // How many corners of sheets are glued into one point with this corner, counting itself.
 pub fn corners_meeting_at(paper: Paper, sheet: Size, corner: Corner) -> Int {
+  claim any labels: [Int] {
+    joins.are_vertex_labels(labels, paper)
+      and result == labels.count_of(label_at(labels, 4 * sheet + Int(corner)))
+  }
+
   vertices = joins.joined_corners(paper)
   vertices.count(vertex => vertex == vertices[corner_number(sheet, corner)])
 }
