@@ -25,6 +25,8 @@
   piece that the ant is on.
 - A description is refused if the start's two denominators, times the rise or the run, pass 2^63 - 1.
 - A sheet's name is one word, with no dot, `#` or control character. Capitals matter.
+- `-o` refuses a file that holds exactly the description, even a copy of it, since a description
+  that comes through a pipe can only be known by its text.
 - Slopes are printed as rise/run on the ant's current sheet, and aren't reduced.
 - The animation loops. The ant takes 2.4 seconds for a sheet's width, or hurries to finish in 90.
 - Crossings are numbered in the picture only if there are at most 24, and the sheets aren't tiny.

@@ -36,6 +36,13 @@ fn read_description(input: Path?, out: Path?) -> List<u8> {
   file.read_all()
 }
 
+// A pipe doesn't say which file it came from, as in `cat FILE | ant - -o FILE`, so this goes by
+// what the file holds.
+fn holds_text(path: Path, text: Str) -> Bool {
+  stat = io.stat(path) else return false
+  stat.kind is :file and stat.size == text.size and io.read(path) == text.bytes
+}
+
 fn run(options: Options) {
   text = read_description(options.description.path(), options.out?.path()).into_text()
     else fail SceneError { message: "the description isn't UTF-8 text" }
@@ -43,10 +50,22 @@ fn run(options: Options) {
 
   // The picture comes first, since `| head` can end the program partway through the story.
   if options.out is some(out) {
-    io.save_or_print(out.path(), add => add(page.draw(described)))
+    picture = out.path()
+    if holds_text(picture, text) { fail WouldOverwrite {} }
+    io.save_or_print(picture, add => add(page.draw(described)))
   }
 
   io.with_stdout(add => report.tell(described, line => add("{line}\n")))
+}
+
+// The only thing that's ever written is the picture, to a file that was seen not to hold the text
+// that was parsed.
+claim never uses files except [files.read, io.save_or_print]
+
+claim before io.save_or_print(out, _) {
+  any scene.parse(text) returned _ {
+    any holds_text(path, checked) returned false { checked == text and identical(out, path) }
+  }
 }
 
 fn main() -> u8 {

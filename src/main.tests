@@ -110,6 +110,25 @@ test "the picture never overwrites the description" with scenarios {
   })
 }
 
+test "nor does it when the description comes through a pipe" with scenarios {
+  with_tool(() => {
+    expect run_command("- -o band", input: band) == CommandResult {
+      exit_code: 2,
+      stderr: "ant: the picture would overwrite the description\n",
+    }
+
+    expect read_file("band") == band
+  })
+}
+
+test "any other file is replaced, even one of the description's size" with scenarios {
+  with_tool(() => {
+    write_file("old.svg", "x".repeat(each(0, band.size, 9999)))
+    expect run_command("- -o old.svg", input: band).exit_code == 0
+    expect (try read_file("old.svg")).starts_with("<svg")
+  })
+}
+
 test "whatever fails, there's a whole picture or none" with scenarios {
   with_tool(() => check_all_or_nothing("band -o band.svg"))
 }

@@ -28,6 +28,11 @@ expect_refusal band -o band
 expect_refusal band -o link
 expect_refusal link -o band
 expect_refusal - -o band < band
+cat band | expect_refusal - -o band
+cat band | expect_refusal /dev/stdin -o link
+
+# An output that's a pipe is written, and never read.
+"$PROGRAM" band -o /dev/stdout | grep -c '</svg>' > story
 
 # The picture is saved even if nobody reads a long story to its end.
 printf 'sheets A\nglue A.left A.right\nant A at 1/2 1/3 slope 1/5000\n' > spiral
