@@ -27,6 +27,7 @@ pub fn Paper.seam_at(self, edge: Edge) -> Seam? { @seams.get(edge) }
 
 pub fn Paper.glue(edit self, first: Edge, second: Edge, is_twisted: Bool) {
   require first.sheet < @names.size, second.sheet < @names.size
+  claim @names == old @names
   claim succeeds
     == (first != second
       and (old self).seam_at(first) is none

@@ -21,17 +21,27 @@ pub fn SceneError.explanation(self) -> Text {
 data Line { number: Int, words: List<Str> }
 type SheetNumbers = Map<Text, Size>
 
+spec fn are_in_range(sheets: SheetNumbers) -> Bool {
+  every _, number in sheets { number < sheets.size }
+}
+
 pub fn parse(text: Str) -> Scene {
   claim if succeeds { result.ant.is_inside() and not result.ant.is_mirrored }
+  claim if succeeds { result.ant.sheet < result.paper.names.size }
+  claim never panics
 
   lines = lines_of(text)
   var sheets: SheetNumbers = Map(), rows = List<List<Size>>()
   for line in lines {
+    invariant are_in_range(sheets)
+
     if line.words[0] == "sheets" { rows.push(line.add_sheets(edit sheets)) }
   }
 
   var paper = Paper.new(sheets.keys())
   for line in lines {
+    invariant paper.names.size == sheets.size
+
     if line.words[0] == "glue" { line.add_seam(sheets, edit paper) }
   }
 
@@ -64,12 +74,16 @@ fn Line.error(self, take message: Text) -> SceneError {
 }
 
 fn Line.add_sheets(self, edit sheets: SheetNumbers) -> List<Size> {
+  claim if are_in_range(old sheets) { are_in_range(sheets) }
+
   if @words.size == 1 {
     fail @error("no sheet is named. Write a line like: sheets A B")
   }
 
   var row = List<Size>()
   for name in @words[1..] {
+    invariant if are_in_range(old sheets) { are_in_range(sheets) }
+
     if name.has('.') or name.chars.any(character => character.is_unsafe_to_print()) {
       fail @error("a sheet's name can't have a dot or a control character in it")
     }
