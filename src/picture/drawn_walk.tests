@@ -1,6 +1,6 @@
 // At each moment, both views show the ant where the slow model has it.
 import /src/model { ModelWalk, Sighting, model_walk }
-import /src/paper { Paper }
+import /src/paper { Edge, Paper }
 import /src/samples { AntPlan, Gluing, PaperPlan, every_paper, scene_of }
 import /src/story_model { WalkStory, walk_story }
 import ./geometry { Point }
@@ -218,4 +218,21 @@ test "on a long walk, the ant hurries" {
   showing = Showing.of(paper, AntPlan { sheet_pick: 3, x: (1, 6), y: (1, 2), rise: 4, run: 5 })
   expect showing.picture.loop_seconds() == [95.0]
   showing.check_leg(30)
+}
+
+// These rings are on each side of the limits for numbering crossings and for enlarging the ant.
+test "a walk around a ring of many sheets" {
+  count = each(8, 10, 16, 18, 24)
+  var ring = Paper.new(List.filled_by(count, sheet => "S{sheet}"))
+  for sheet in 0..count {
+    ring.glue(
+      Edge { sheet, side: :right },
+      Edge { sheet: (sheet + 1) % count, side: :left },
+      sheet < 2,
+    )
+  }
+
+  showing = Showing.of(ring, AntPlan { sheet_pick: 5, x: (1, 2), y: (1, 2), rise: 0, run: 1 })
+  showing.check_leg(count - 4)
+  showing.check_finished(showing.picture.still())
 }

@@ -55,5 +55,6 @@ test "the captions tell the same story as the command" (paper_plan: PaperPlan, a
 test "a crossing is numbered twice on the sheets and once unrolled, unless there are many" {
   doughnut = "sheets A\nglue A.left A.right\nglue A.top A.bottom\nant A at 1/2 1/7 slope"
   expect draw(parse("{doughnut} 2/3")).count("class=\"badge") == 15
+  expect draw(parse("{doughnut} 11/13")).count("class=\"badge") == 48  // The copies are too small.
   expect draw(parse("{doughnut} 12/13")).count("class=\"badge") == 0
 }
