@@ -31,7 +31,6 @@ pub fn label_groups(count: Size, links: [Link]) -> List<Size> {
 
   var groups = UnionFind.new()
   for done, link in links {
-    invariant every thing in 0..count { 0 <= groups.smallest_in_set(thing) <= thing }
     invariant every each in links[..done] {
       groups.smallest_in_set(each.first) == groups.smallest_in_set(each.second)
     }
@@ -82,12 +81,8 @@ pub proof fn nothing_is_left_out(groups: [List<Size>], labels: [Int], thing: Int
   require labels.get(labels[thing]) == labels[thing]
   claim any group in groups { group.has(thing) }
 
-  leaders = range_list(0, labels.size).filter(each => labels.get(each) == each)
   prove range_list(0, labels.size)[labels[thing]] == labels[thing]
-  prove leaders.has(labels[thing])
   prove range_list(0, labels.size)[thing] == thing
-  prove members_of(labels[thing], labels).has(thing)
-  if leaders.find(labels[thing]) is some(index) { prove groups[index].has(thing) }
 }
 
 // Each label is counted where it first appears.

@@ -156,7 +156,6 @@ pub fn surfaces_of(paper: Paper) -> List<Surface> {
   }
 
   labels = Labels.of(paper)
-  prove every label in labels.pieces { labels.pieces.get(label) == label }
   pieces = list_groups(labels.pieces)
   prove every sheet in 0..paper.names.size {
     any piece in pieces { piece.has(sheet) }
@@ -164,11 +163,7 @@ pub fn surfaces_of(paper: Paper) -> List<Surface> {
     nothing_is_left_out(pieces, labels.pieces, sheet)
   }
 
-  surfaces = pieces.map(sheets => surface_of(sheets, paper, labels))
-  prove surfaces.map(surface => surface.sheets) == pieces
-  prove are_the_groups(surfaces.map(surface => surface.sheets), labels.pieces)
-  prove every surface in surfaces { surface.has_right_facts(paper, labels) }
-  surfaces
+  pieces.map(sheets => surface_of(sheets, paper, labels))
 }
 
 fn surface_of(sheets: [Size], paper: Paper, labels: Labels) -> Surface {

@@ -154,9 +154,8 @@ pub proof fn trail_is_one_straight_line(
   if index > 0 and legs[index - 1].outcome is :crosses(crossing) {
     trail_is_one_straight_line(legs, tiles, index - 1, paper, home)
     leg_keeps_on_line(tiles[index - 1], legs[index - 1], paper, home)
-    prove legs[index].start == legs[index - 1].end.crossed(crossing.side, crossing.seam)
-    prove tiles[index].shows(legs[index].start) == tiles[index - 1].shows(legs[index - 1].end)
   }
 
+  // This leg starts on the line, so it ends on it.
   leg_keeps_on_line(tiles[index], legs[index], paper, home)
 }

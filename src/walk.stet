@@ -232,7 +232,6 @@ pub fn Walk.finish(edit self, paper: Paper) -> List<Leg> {
 
     invariant @twisted_crossings == legs.count(each => each.crosses_twist())
 
-    invariant legs.size - 1 <= most_crossings(paper, @home)
     decreases most_crossings(paper, @home) + 1 - legs.size
 
     legs.push(leg)

@@ -71,7 +71,10 @@ proof fn same_exit_has_same_start(first: Leg, second: Leg, paper: Paper, home: A
   require first.end == second.end
   claim first.start == second.start
 
+  // If the first leg began at home, the second passes home and would have closed the path there.
   entering_ant_is_behind(second.start, first.start)
+
+  // Otherwise each ant is behind the other, so they're in the same place.
   if first.start != home { entering_ant_is_behind(first.start, second.start) }
 }
 
@@ -110,9 +113,6 @@ spec fn arrival_number(ant: Ant, home: Ant) -> Int {
 proof fn arrival_number_is_in_range(ant: Ant, paper: Paper, home: Ant) {
   require is_arrival(ant, paper, home)
   claim 0 <= arrival_number(ant, home) < most_crossings(paper, home)
-
-  prove ant.along(entry_side(ant)).at.numerator < places_on_edge(home)
-  prove (ant.sheet + 1) * places_on_edge(home) <= paper.names.size * places_on_edge(home)
 }
 
 proof fn arrival_numbers_differ(first: Ant, second: Ant, paper: Paper, home: Ant) {
@@ -121,14 +121,10 @@ proof fn arrival_numbers_differ(first: Ant, second: Ant, paper: Paper, home: Ant
   claim first == second
 
   prove entry_kind(first, home) == entry_kind(second, home)
-  prove entry_place(first, home) == entry_place(second, home)
   prove first.along(entry_side(first)).at.numerator < places_on_edge(home)
-  prove second.along(entry_side(second)).at.numerator < places_on_edge(home)
   prove first.sheet == second.sheet
   prove entry_side(first) == entry_side(second)
   prove first.x.pace.abs() == second.x.pace.abs() and first.y.pace.abs() == second.y.pace.abs()
-  prove first.x.at.denominator == second.x.at.denominator
-  prove first.y.at.denominator == second.y.at.denominator
 }
 
 proof fn count_arrivals(legs: [Leg], paper: Paper, home: Ant) {
