@@ -44,20 +44,39 @@ A walk has no length limit. The text alone takes little memory, but the picture 
 ## What's proved, and what's tested
 
 Proved, for every paper and every ant:
-- The ant moves exactly along its slope, and reappears on the glued edge at exactly the same
-  fraction of the way along, or one minus that.
-- It's mirrored exactly when it has crossed an odd number of twisted seams, and those are the seams
-  that really swap its left and right.
-- The path closes the first time that position, heading and handedness all repeat, and only then.
-- Otherwise the ant walks on to an edge. It stops there if that's a corner or a free edge, and
-  crosses if it isn't.
-- In the exact unrolling, the trail neither jumps nor bends at a seam. Drawing it in pixels is only
+- **Moving.** The ant moves exactly along its slope, and reappears on the glued edge at exactly the
+  same fraction of the way along, or one minus that.
+- **Mirroring.** It's mirrored exactly when it has crossed an odd number of twisted seams, and those
+  are the seams that really swap its left and right.
+- **Closing.** The path closes the first time that position, heading and handedness all repeat, and
+  only then. Every other visit to the starting point is found as a near repeat, and nothing else is.
+- **Stopping.** Otherwise the ant walks on to an edge. It stops there if that's a corner or a free
+  edge, and crosses if it isn't.
+- **Every walk ends.** The ant never reappears in the same way twice, and there are only so many
+  ways. The proved limit is loose. A tighter one, 8 × sheets × (|rise| + |run|) crossings, is only
   tested.
+- **The list of legs** that the picture is drawn from has them all, in order, from start to ending.
+- **Unrolling.** In exact fractions, the whole trail lies on one straight line, with no jump or bend.
+- **The surface's facts.** Each sheet is in one piece, with just the sheets that seams connect it to.
+  A piece is one-sided exactly when paint could spread from its first sheet's front to its back. Its
+  vertices, edges and rims are those that the glue makes, each counted once.
+- **The surface's name.** A piece with the facts of a sphere with some handles, cross-caps and holes
+  gets the textbook's name for that. That every piece has such facts, and keeps its name however
+  it's cut into sheets, is the classification of surfaces. That isn't proved here, only tested.
+- **The description.** None makes the parser panic, and an ant that it accepts starts unmirrored,
+  inside one of the sheets. That the paper and the ant are the ones that were written is only tested.
+- **Files.** A file is only written after a check has found that it doesn't hold the description.
+  That the check itself is right is only tested.
 
-Only tested:
-- That every walk ends, and that whole walks agree with a slow, independent model.
-- The surface's name: on known surfaces, and by cutting generated ones into smaller sheets.
-- Reading the description, the wording of the output, and that `-o` won't overwrite the description.
-- The picture, and its animation, which is played in Chromium.
+The proofs stop at exact values, such as legs, tiles and counts. Turning those into words and pixels
+is only tested:
+- Whole walks and surfaces agree with slow, independent models, on generated papers and on every
+  gluing of one sheet. Surfaces also do on every gluing of two.
+- The printed story is compared, line for line, with one that those models tell.
+- The SVG is read back and played. Its title, seams, labels, arrows and faces match the paper, and in
+  both views the ant, its trail, the numbers, the captions and the last ring match the models.
+- Chromium plays two walks, and checks that dashes and colors mean what the legend says.
+- The messages for mistakes, and the exit codes.
 
-Indexes and overflow are checked at run time wherever they aren't proved safe.
+Indexes and overflow are checked at run time wherever they aren't proved safe. Working out one leg is
+proved never to panic, but a long enough walk could still run out of memory for its picture.
