@@ -121,6 +121,13 @@ test "nor does it when the description comes through a pipe" with scenarios {
   })
 }
 
+test "nor when the pipe has changed the description, as sed would" with scenarios {
+  with_tool(() => {
+    expect run_command("- -o band", input: band.replace("slope 0", "slope 2")).exit_code == 2
+    expect read_file("band") == band
+  })
+}
+
 test "any other file is replaced, even one of the description's size" with scenarios {
   with_tool(() => {
     write_file("old.svg", "x".repeat(each(0, band.size, 9999)))
