@@ -1,5 +1,7 @@
 // These tests run the real main on a simulated machine.
-import server/scenarios { CommandResult, check_all_or_nothing, read_file, run_command, write_file }
+import server/scenarios {
+  CommandResult, check_all_or_nothing, read_file, read_file_bytes, run_command, write_file,
+}
 
 const band = "sheets A\nglue A.right A.left twist\nant A at 1/2 1/3 slope 0\n"
 
@@ -125,6 +127,49 @@ test "nor when the pipe has changed the description, as sed would" with scenario
   with_tool(() => {
     expect run_command("- -o band", input: band.replace("slope 0", "slope 2")).exit_code == 2
     expect read_file("band") == band
+  })
+}
+
+type Statement = sheets | glue | ant
+type Padding = plain | indented | commented | windows
+
+// A file of the teacher's, which has at least one line of a description among any other bytes.
+data Draft { before: List<u8>?, statement: Statement, padding: Padding, after: List<u8>? }
+
+fn Draft.contents(self) -> List<u8> {
+  words = match @statement {
+    :sheets => "sheets B C"
+    :glue => "glue B.top C.left"
+    :ant => "ant B at 1/2 1/2 slope 1"
+  }
+
+  var contents = List<u8>()
+  if @before is some(bytes) {
+    contents = concat([bytes, "\n"])
+  } else if @padding is :windows {
+    contents.extend("\u{feff}")
+  }
+
+  contents.extend(match @padding {
+    :plain => "{words}"
+    :indented => " \t{words.replace(" ", "\t")}"
+    :commented => "{words}# to do"
+    :windows => "{words}\r"
+  })
+
+  if @after is some(bytes) { contents.append(concat(["\n", bytes])) }
+  contents
+}
+
+test "no description or part of one is overwritten, whichever one is being drawn" (
+  draft: Draft,
+  is_piped: Bool,
+) with scenarios {
+  with_tool(() => {
+    write_file("draft", draft.contents())
+    command = if is_piped { "- -o draft" } else { "band -o draft" }
+    expect run_command(command, input: band).exit_code == 2
+    expect read_file_bytes("draft") == draft.contents()
   })
 }
 
