@@ -18,15 +18,15 @@
 4. A corner or a free edge always stops the ant, and I'm told which one it was.
 5. In the unrolled view, the trail is one straight line.
 6. The surface gets its right name, however I cut it into sheets.
-7. The picture never overwrites my description.
+7. The picture never overwrites a description of mine.
 
 ## Other rules
 - Sheets that aren't all connected are allowed. Each piece is named, and the picture's title is the
   piece that the ant is on.
 - A description is refused if the start's two denominators, times the rise or the run, pass 2^63 - 1.
 - A sheet's name is one word, with no dot, `#` or control character. Capitals matter.
-- `-o` refuses a file that holds exactly the description, even a copy of it, since a description
-  that comes through a pipe can only be known by its text.
+- `-o` refuses a file in which any line begins with the word `sheets`, `glue` or `ant`, and a file
+  that it can't read. It replaces any other, even a description that's compressed or in UTF-16.
 - Slopes are printed as rise/run on the ant's current sheet, and aren't reduced.
 - The animation loops. The ant takes 2.4 seconds for a sheet's width, or hurries to finish in 90.
 - Crossings are numbered in the picture only if there are at most 24, and the sheets aren't tiny.

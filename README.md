@@ -65,7 +65,7 @@ Proved, for every paper and every ant:
   it's cut into sheets, is the classification of surfaces. That isn't proved here, only tested.
 - **The description.** None makes the parser panic, and an ant that it accepts starts unmirrored,
   inside one of the sheets. That the paper and the ant are the ones that were written is only tested.
-- **Files.** A file is only written after a check has found that it doesn't hold the description.
+- **Files.** A file is only written after a check has found that it holds no description.
   That the check itself is right is only tested.
 
 The proofs stop at exact values, such as legs, tiles and counts. Turning those into words and pixels

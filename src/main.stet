@@ -21,51 +21,41 @@ Options is cli.Cli { description as "DESCRIPTION", out as "-o --out FILE" }
 
 type WouldOverwrite {}
 
-// Fails if the description is the file that the picture would replace, even through `< FILE`.
-fn read_description(input: Path?, out: Path?) -> List<u8> {
-  if input is some(path) {
-    if out is some(picture) and io.is_same_file(path, picture) { fail WouldOverwrite {} }
-    return io.reader(path).read_all()
-  }
-
-  file = io.open_stdin() else return io.read_stdin()
-  if out is some(picture) and io.stat(picture) is some(stat) and stat.is_same_file(file.stat()) {
-    fail WouldOverwrite {}
-  }
-
-  file.read_all()
-}
-
-// A pipe doesn't say which file it came from, as in `cat FILE | ant - -o FILE`, so this goes by
-// what the file holds.
-fn holds_text(path: Path, text: Str) -> Bool {
+// This goes by what the file holds, since a pipe doesn't say which files it came from, and may have
+// changed or joined them on the way, as in `sed … FILE | ant - -o FILE`.
+fn holds_description(path: Path) -> Bool {
   stat = io.stat(path) else return false
-  stat.kind is :file and stat.size == text.size and io.read(path) == text.bytes
+  if stat.kind is not :file { return false }
+
+  var reader = io.reader(path)
+  while reader.read_line() is some(line) {
+    if scene.is_description_line(line.utf8_lossy()) { return true }
+  }
+
+  false
 }
 
 fn run(options: Options) {
-  text = read_description(options.description.path(), options.out?.path()).into_text()
+  text = io.reader_or_stdin(options.description.path()).read_all().into_text()
     else fail SceneError { message: "the description isn't UTF-8 text" }
   described = scene.parse(text)
 
   // The picture comes first, since `| head` can end the program partway through the story.
   if options.out is some(out) {
     picture = out.path()
-    if holds_text(picture, text) { fail WouldOverwrite {} }
+    if holds_description(picture) { fail WouldOverwrite {} }
     io.save_or_print(picture, add => add(page.draw(described)))
   }
 
   io.with_stdout(add => report.tell(described, line => add("{line}\n")))
 }
 
-// The only thing that's ever written is the picture, to a file that was seen not to hold the text
-// that was parsed.
+// The only thing that's ever written is the picture, to a file that was seen not to hold a
+// description.
 claim never uses files except [files.read, io.save_or_print]
 
 claim before io.save_or_print(out, _) {
-  any scene.parse(text) returned _ {
-    any holds_text(path, checked) returned false { checked == text and identical(out, path) }
-  }
+  scene.parse returned _ and any holds_description(path) returned false { identical(out, path) }
 }
 
 fn main() -> u8 {
@@ -73,7 +63,7 @@ fn main() -> u8 {
   run(options) catch e {
     return match e {
       SceneError(mistake) => io.report(1, "ant: {system.unquoted_line(mistake.explanation())}")
-      WouldOverwrite(_) => io.report(2, "ant: the picture would overwrite the description")
+      WouldOverwrite(_) => io.report(2, "ant: the picture would overwrite a description")
       io.Error(reason) => io.report(2, "ant: {reason}")
     }
   }

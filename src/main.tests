@@ -103,10 +103,8 @@ test "the picture is saved, and the same story is printed" with scenarios {
 
 test "the picture never overwrites the description" with scenarios {
   with_tool(() => {
-    expect run_command("band -o ./band") == CommandResult {
-      exit_code: 2,
-      stderr: "ant: the picture would overwrite the description\n",
-    }
+    expect run_command("band -o ./band")
+      == CommandResult { exit_code: 2, stderr: "ant: the picture would overwrite a description\n" }
 
     expect read_file("band") == band
   })
@@ -114,10 +112,8 @@ test "the picture never overwrites the description" with scenarios {
 
 test "nor does it when the description comes through a pipe" with scenarios {
   with_tool(() => {
-    expect run_command("- -o band", input: band) == CommandResult {
-      exit_code: 2,
-      stderr: "ant: the picture would overwrite the description\n",
-    }
+    expect run_command("- -o band", input: band)
+      == CommandResult { exit_code: 2, stderr: "ant: the picture would overwrite a description\n" }
 
     expect read_file("band") == band
   })
@@ -178,6 +174,16 @@ test "any other file is replaced, even one of the description's size" with scena
     write_file("old.svg", "x".repeat(each(0, band.size, 9999)))
     expect run_command("- -o old.svg", input: band).exit_code == 0
     expect (try read_file("old.svg")).starts_with("<svg")
+  })
+}
+
+test "an earlier picture is replaced, even if its sheets are named like a description's lines"
+    with scenarios {
+  input = "sheets sheets glue ant\nglue ant.right glue.left\nant ant at 1/2 1/3 slope 0"
+  with_tool(() => {
+    expect run_command("- -o old.svg", input: input).exit_code == 0
+    expect run_command("band -o old.svg").exit_code == 0
+    expect (try read_file("old.svg")).contains("one-sided band")
   })
 }
 

@@ -57,9 +57,9 @@ const ant_hint = "Write a line like: ant A at 1/2 1/3 slope 2"
 fn lines_of(text: Str) -> List<Line> {
   var lines = List<Line>()
   for index, written in text.trim_prefix("\u{feff}").lines() {
-    line = Line { number: index + 1, words: written.cut('#').0.words().list() }
+    line = Line { number: index + 1, words: words_of(written) }
     keyword = line.words.first() else continue
-    if keyword is not "sheets" | "glue" | "ant" {
+    if not is_keyword(keyword) {
       fail line.error("a line begins with sheets, glue or ant, and not '{keyword}'")
     }
 
@@ -67,6 +67,14 @@ fn lines_of(text: Str) -> List<Line> {
   }
 
   lines
+}
+
+fn words_of(line: Str) -> List<Str> { line.cut('#').0.words().list() }
+fn is_keyword(word: Str) -> Bool { word is "sheets" | "glue" | "ant" }
+
+// Whether a line begins as a description's lines do, even if the rest of it has a mistake.
+pub fn is_description_line(line: Str) -> Bool {
+  words_of(line).first() is some(word) and is_keyword(word)
 }
 
 fn Line.error(self, take message: Text) -> SceneError {

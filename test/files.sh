@@ -30,6 +30,8 @@ expect_refusal link -o band
 expect_refusal - -o band < band
 cat band | expect_refusal - -o band
 cat band | expect_refusal /dev/stdin -o link
+sed 's/slope 0/slope 2/' band | expect_refusal - -o band
+expect_refusal band -o /dev/stdout >> band
 
 # An output that's a pipe is written, and never read.
 "$PROGRAM" band -o /dev/stdout | grep -c '</svg>' > story
