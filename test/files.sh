@@ -40,3 +40,6 @@ expect_refusal band -o /dev/stdout >> band
 printf 'sheets A\nglue A.left A.right\nant A at 1/2 1/3 slope 1/5000\n' > spiral
 "$PROGRAM" spiral -o spiral.svg | head -1 > story
 test -s spiral.svg
+
+# A picture that's sent to standard output is a whole SVG, with nothing after it.
+"$PROGRAM" band -o /dev/stdout | cmp - named.svg
