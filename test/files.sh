@@ -41,5 +41,16 @@ printf 'sheets A\nglue A.left A.right\nant A at 1/2 1/3 slope 1/5000\n' > spiral
 "$PROGRAM" spiral -o spiral.svg | head -1 > story
 test -s spiral.svg
 
-# A picture that's sent to standard output is a whole SVG, with nothing after it.
-"$PROGRAM" band -o /dev/stdout | cmp - named.svg
+# However standard output is named, a picture that's sent there has nothing after it.
+ln -s /dev/stdout to-stdout
+for name in /dev/stdout /dev/fd/1 /dev/./stdout to-stdout; do
+  "$PROGRAM" band -o "$name" | cmp - named.svg
+  "$PROGRAM" band -o "$name" > printed.svg
+  cmp printed.svg named.svg
+done
+"$PROGRAM" band -o /dev/stderr 2>&1 | cmp - named.svg
+
+# A picture that's sent to any other stream leaves the story as it is.
+"$PROGRAM" band > story
+"$PROGRAM" band -o /dev/stderr 2> printed.svg | cmp - story
+cmp printed.svg named.svg
