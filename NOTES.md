@@ -27,6 +27,7 @@
 - A sheet's name is one word, with no dot, `#` or control character. Capitals matter.
 - `-o` refuses a file in which any line begins with the word `sheets`, `glue` or `ant`, and a file
   that it can't read. It replaces any other, even a description that's compressed or in UTF-16.
+- If `-o` leads to standard output, as `/dev/stdout` does, the picture is printed without the story.
 - Slopes are printed as rise/run on the ant's current sheet, and aren't reduced.
 - The animation loops. The ant takes 2.4 seconds for a sheet's width, or hurries to finish in 90.
 - Crossings are numbered in the picture only if there are at most 24, and the sheets aren't tiny.

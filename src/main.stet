@@ -45,6 +45,9 @@ fn run(options: Options) {
     picture = out.path()
     if holds_description(picture) { fail WouldOverwrite {} }
     io.save_or_print(picture, add => add(page.draw(described)))
+
+    // An SVG isn't valid with the story after it.
+    if io.is_same_file(picture, "/dev/stdout") { return }
   }
 
   io.with_stdout(add => report.tell(described, line => add("{line}\n")))

@@ -33,15 +33,13 @@ cat band | expect_refusal /dev/stdin -o link
 sed 's/slope 0/slope 2/' band | expect_refusal - -o band
 expect_refusal band -o /dev/stdout >> band
 
-# An output that's a pipe is written, and never read.
-"$PROGRAM" band -o /dev/stdout | grep -c '</svg>' > story
-
 # The picture is saved even if nobody reads a long story to its end.
 printf 'sheets A\nglue A.left A.right\nant A at 1/2 1/3 slope 1/5000\n' > spiral
 "$PROGRAM" spiral -o spiral.svg | head -1 > story
 test -s spiral.svg
 
 # However standard output is named, a picture that's sent there has nothing after it.
+# An output that's a pipe is written, and never read.
 ln -s /dev/stdout to-stdout
 for name in /dev/stdout /dev/fd/1 /dev/./stdout to-stdout; do
   "$PROGRAM" band -o "$name" | cmp - named.svg
