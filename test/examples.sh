@@ -28,3 +28,14 @@ awk 'BEGIN {
   print "ant 0 at 1/2 1/3 slope 0"
 }' > large
 check large 'one-sided band' 'path closes' 'crossed 20,002 seams'
+
+# A walk that's too long to draw is refused with a reason, and the last picture is kept.
+cp picture.svg kept.svg
+for run in 100000 1000000000000000; do
+  sed "s|at .*|at 1/3 1/7 slope 1/$run|" "$examples/doughnut.txt" > endless
+  code=0
+  "$PROGRAM" endless -o picture.svg > story 2> complaint || code=$?
+  test "$code" = 2 || { echo "slope 1/$run gave exit code $code"; exit 1; }
+  grep -qF 'more than 100,000 seams' complaint
+  cmp picture.svg kept.svg
+done
