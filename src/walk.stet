@@ -211,6 +211,7 @@ pub proof fn every_walk_ends(legs: [Leg], paper: Paper, home: Ant) {
 pub fn Walk.finish(edit self, paper: Paper) -> List<Leg> {
   require @crossings == 0, @ending is none
   claim terminates
+  claim @crossings <= 100_001  // A leg is kept for each crossing, so this bounds the memory.
   claim @crossings <= most_crossings(paper, @home)
   claim @home == old @home
   claim result.size == @crossings + 1 and begin_walk(result, paper, @home)
