@@ -10,6 +10,9 @@
   makes no exception.
 - **May the ant start on an edge, or an edge be glued to itself?** Both are refused. A point on a
   seam belongs to two sheets, and folding an edge in half would make a corner in its middle.
+- **What should `-o` do with a walk that's too long to draw?** The spec sets no limit. Past 100,000
+  crossings it's refused, and neither picture nor story is written. It could instead draw the first
+  part of the walk, and say that it stops short.
 
 ## Rules that must always hold
 1. The ant reappears at exactly the point that is glued to the one where it left. Nothing is rounded.

@@ -36,10 +36,12 @@ examples/ also has a tube, a doughnut, a Klein bottle, a cube and a walk into a 
   down and to the right, `2/-3` is up and to the left, and `1/0` is straight up.
 
 Give `-` as the file to read standard input. The exit code is 0 however the walk ends, 1 for a
-mistake in the description, and 2 for a wrong option or a file that can't be read or written.
+mistake in the description, and 2 for a wrong option, a file that can't be read or written, or a
+walk that's too long to draw.
 
-A walk has no length limit. The text alone takes little memory, but the picture grows by about
-2.5 KB for each crossing, so keep slopes small when you want one.
+The text alone has no length limit, and takes little memory. The picture grows by about 2.5 KB for
+each crossing, and `-o` refuses a walk of more than 100,000. A browser is already slow to open one
+of a few thousand, so keep slopes small when you want a picture.
 
 ## What's proved, and what's tested
 
@@ -56,6 +58,7 @@ Proved, for every paper and every ant:
   ways. The proved limit is loose. A tighter one, 8 × sheets × (|rise| + |run|) crossings, is only
   tested.
 - **The list of legs** that the picture is drawn from has them all, in order, from start to ending.
+  It's refused exactly when the walk has more than 100,000 crossings.
 - **Unrolling.** In exact fractions, the whole trail lies on one straight line, with no jump or bend.
 - **The surface's facts.** Each sheet is in one piece, with just the sheets that seams connect it to.
   A piece is one-sided exactly when paint could spread from its first sheet's front to its back. Its
@@ -79,4 +82,5 @@ is only tested:
 - The messages for mistakes, and the exit codes.
 
 Indexes and overflow are checked at run time wherever they aren't proved safe. Working out one leg is
-proved never to panic, but a long enough walk could still run out of memory for its picture.
+proved never to panic. The proofs assume that memory doesn't run out, and the longest picture takes
+about 500 MB, or more if the sheets have long names.

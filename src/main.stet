@@ -5,6 +5,7 @@ import system
 import ./picture/page
 import ./report
 import ./scene { SceneError }
+import ./walk { WalkTooLong, most_kept_crossings }
 
 // Follows an ant straight across glued square sheets. A description looks like this:
 //
@@ -61,12 +62,18 @@ claim before io.save_or_print(out, _) {
   scene.parse returned _ and any holds_description(path) returned false { identical(out, path) }
 }
 
+fn too_long_to_draw() -> Text {
+  "the ant crosses more than {most_kept_crossings.with_commas()} seams, which is too many to draw."
+    + " Use a simpler slope, or leave out -o"
+}
+
 fn main() -> u8 {
   options = cli.read<Options>("ant") catch e { return cli.report(e) }
   run(options) catch e {
     return match e {
       SceneError(mistake) => io.report(1, "ant: {system.unquoted_line(mistake.explanation())}")
       WouldOverwrite(_) => io.report(2, "ant: the picture would overwrite a description")
+      WalkTooLong(_) => io.report(2, "ant: {system.unquoted_line(too_long_to_draw())}")
       io.Error(reason) => io.report(2, "ant: {reason}")
     }
   }

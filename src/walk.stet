@@ -207,23 +207,49 @@ pub proof fn every_walk_ends(legs: [Leg], paper: Paper, home: Ant) {
   if legs.size > 0 { count_arrivals(legs, paper, home) }
 }
 
-// Walks from the start to the end, and returns every leg.
+// A picture of this many crossings is 250 MB, and takes twice that in memory to draw.
+pub const most_kept_crossings = 100_000
+
+pub data WalkTooLong {}
+
+// Walks from the start to the end, and returns every leg. Fails if there are too many to keep.
 pub fn Walk.finish(edit self, paper: Paper) -> List<Leg> {
   require @crossings == 0, @ending is none
   claim terminates
   claim @crossings <= 100_001  // A leg is kept for each crossing, so this bounds the memory.
-  claim @crossings <= most_crossings(paper, @home)
+  claim if succeeds { @crossings <= most_crossings(paper, @home) }
   claim @home == old @home
-  claim result.size == @crossings + 1 and begin_walk(result, paper, @home)
-  claim result.last() is some(last)
-    and last.outcome is :ends(ending)
-    and @ending == ending
-    and @ant == last.end
-  claim @twisted_crossings == result.count(leg => leg.crosses_twist())
-  claim every leg in result { leg.has_right_near_repeat(@home) }
+
+  // It fails exactly when the walk really has more than 100,000 crossings.
+  claim fails == (@crossings > 100_000)
+  claim if fails {
+    any legs: [Leg] {
+      begin_walk(legs, paper, @home) and legs.size == 100_001 and legs[100_000].leads_to(@ant)
+    }
+  }
+
+  claim if succeeds {
+    result.size == @crossings + 1 and begin_walk(result, paper, @home)
+  }
+
+  claim if succeeds {
+    result.last() is some(last)
+      and last.outcome is :ends(ending)
+      and @ending == ending
+      and @ant == last.end
+  }
+
+  claim if succeeds {
+    @twisted_crossings == result.count(leg => leg.crosses_twist())
+  }
+
+  claim if succeeds {
+    every leg in result { leg.has_right_near_repeat(@home) }
+  }
 
   var legs = List<Leg>()
   while @next_leg(paper) is some(leg) {
+    invariant @crossings <= most_kept_crossings
     invariant @home == old @home and begin_walk(legs, paper, @home)
     invariant legs.size == @crossings + if @ending is none { 0 } else { 1 }
     invariant if legs.size > 0 and @ending is none { legs[legs.size - 1].leads_to(@ant) }
@@ -237,6 +263,7 @@ pub fn Walk.finish(edit self, paper: Paper) -> List<Leg> {
 
     legs.push(leg)
     proof every_walk_ends(legs, paper, @home)
+    if @crossings > most_kept_crossings { fail WalkTooLong {} }
   }
 
   legs

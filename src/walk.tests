@@ -35,6 +35,12 @@ test "missing a corner by less than a float can tell is still a miss" {
   expect finished(doughnut, ant_at((1, 2), nearly_half, (1, 1))).ending == :closed
 }
 
+test "the legs of 100,000 crossings are kept, and no more" {
+  doughnut = one_sheet([(:left, :right, false), (:top, :bottom, false)])
+  expect finished(doughnut, ant_at((1, 3), (1, 7), (1, 99_999))).crossings == 100_000
+  expect finished(doughnut, ant_at((1, 3), (1, 7), (1, 100_000))) fails WalkTooLong {}
+}
+
 // After each whole rise and run, the ant is at its starting place on one of the sheets, in one of
 // the 8 ways that a square can lie.
 test "every walk ends, within 8 laps for each sheet" (paper_plan: PaperPlan, ant_plan: AntPlan) {

@@ -39,3 +39,7 @@ for run in 100000 1000000000000000; do
   grep -qF 'more than 100,000 seams' complaint
   cmp picture.svg kept.svg
 done
+
+# The story alone has no such limit.
+sed 's|at .*|at 1/3 1/7 slope 1/100000|' "$examples/doughnut.txt" | "$PROGRAM" - > story
+grep -qF 'crossed 100,001 seams' story
