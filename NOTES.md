@@ -34,4 +34,6 @@
 - Slopes are printed as rise/run on the ant's current sheet, and aren't reduced.
 - The animation loops. The ant takes 2.4 seconds for a sheet's width, or hurries to finish in 90.
 - Crossings are numbered in the picture only if there are at most 24, and the sheets aren't tiny.
+  Where two are in the same place, the later number and trail cover the earlier ones.
+- Seams have 8 colors, which then repeat. The label beside each edge says which edge it's glued to.
 - A viewer that doesn't animate shows the finished walk.

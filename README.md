@@ -69,7 +69,7 @@ Proved, for every paper and every ant:
 - **The description.** None makes the parser panic, and an ant that it accepts starts unmirrored,
   inside one of the sheets. That the paper and the ant are the ones that were written is only tested.
 - **Files.** A file is only written after a check has found that it holds no description.
-  That the check itself is right is only tested.
+  That the check itself is right is only tested, on generated descriptions and parts of them.
 
 The proofs stop at exact values, such as legs, tiles and counts. Turning those into words and pixels
 is only tested:

@@ -54,8 +54,7 @@ fn run(options: Options) {
   io.with_stdout(add => report.tell(described, line => add("{line}\n")))
 }
 
-// The only thing that's ever written is the picture, to a file that was seen not to hold a
-// description.
+// A file is only ever written after it was seen not to hold a description.
 claim never uses files except [files.read, io.save_or_print]
 
 claim before io.save_or_print(out, _) {
