@@ -1,15 +1,6 @@
 # Notes
 
 ## Open questions about the spec
-- **Is a "whole-number slope" one whole number, or a whole rise over a whole run?** Both are
-  accepted. With one number alone, the ant could never head left or straight up.
-- **What is a twist when the edges aren't opposite, as in right glued to top?** It's taken as with
-  real paper. A plain seam joins front to front and a twisted one joins front to back, whichever
-  edges they are. So the mirroring seams are exactly the twisted ones.
-- **Does a corner stop the ant even where four corners lie flat around it?** Yes, since the spec
-  makes no exception.
-- **May the ant start on an edge, or an edge be glued to itself?** Both are refused. A point on a
-  seam belongs to two sheets, and folding an edge in half would make a corner in its middle.
 - **What should `-o` do with a walk that's too long to draw?** The spec sets no limit. Past 100,000
   crossings it's refused, and neither picture nor story is written. It could instead draw the first
   part of the walk, and say that it stops short.
@@ -24,10 +15,15 @@
 7. The picture never overwrites a description of mine.
 
 ## Other rules
+- A slope is a whole number or rise/run.
+- A twist joins front to back, whichever two edges it joins, so just the twisted seams mirror the ant.
+- A corner stops the ant even where four corners lie flat around it.
+- The ant can't start on an edge, and an edge can't be glued to itself. Both are refused.
 - Sheets that aren't all connected are allowed. Each piece is named, and the picture's title is the
   piece that the ant is on.
 - A description is refused if the start's two denominators, times the rise or the run, pass 2^63 - 1.
-- A sheet's name is one word, with no dot, `#` or control character. Capitals matter.
+- A sheet's name is one word, with no dot, `#` or control character. Capitals matter. A very wide
+  one may spill over its sheet.
 - `-o` refuses a file in which any line begins with the word `sheets`, `glue` or `ant`, and a file
   that it can't read. It replaces any other, even a description that's compressed or in UTF-16.
 - If `-o` leads to standard output, as `/dev/stdout` does, the picture is printed without the story.
