@@ -190,3 +190,19 @@ test "an earlier picture is replaced, even if its sheets are named like a descri
 test "whatever fails, there's a whole picture or none" with scenarios {
   with_tool(() => check_all_or_nothing("band -o band.svg"))
 }
+
+const doughnut = "sheets A\nglue A.left A.right\nglue A.top A.bottom\nant A at 1/2 1/7 slope"
+const goes_on = "The walk goes on: only its first 500 crossings are drawn."
+const notice = "ant: the picture shows only the first 500 crossings\n"
+
+test "a long walk gets a picture of its first 500 crossings, and its whole story" with scenarios {
+  input = "{doughnut} 2501/2499"
+  with_tool(() => {
+    ran = run_command("- -o long.svg", input: input)
+    svg = read_file("long.svg") else panic("no picture was saved")
+    expect svg.count("class='trail ") == 2 * 501
+    expect svg.count(">{goes_on}</text>") == 2
+    expect ran == CommandResult { stdout: run_command("-", input: input).stdout, stderr: notice }
+    expect ran.stdout.contains("It crossed 5,000 seams")
+  })
+}
