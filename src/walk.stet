@@ -216,7 +216,8 @@ pub data WalkTooLong {}
 pub fn Walk.finish(edit self, paper: Paper) -> List<Leg> {
   require @crossings == 0, @ending is none
   claim terminates
-  claim @crossings <= 100_001  // A leg is kept for each crossing, so this bounds the memory.
+  claim succeeds  // Every walk gets a picture.
+  claim @crossings <= 501  // The ant goes no further than is drawn, which bounds time and memory.
   claim if succeeds { @crossings <= most_crossings(paper, @home) }
   claim @home == old @home
 

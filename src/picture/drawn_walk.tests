@@ -1,4 +1,5 @@
 // At each moment, both views show the ant where the slow model has it.
+import random
 import /src/model { ModelWalk, Sighting, model_walk }
 import /src/paper { Edge, Paper }
 import /src/samples { AntPlan, Gluing, PaperPlan, every_paper, scene_of }
@@ -15,11 +16,15 @@ table View | mark: Str {
 // The ant on one leg, and `share` of the way from its start to its end.
 data Spot { leg: Size, share: F64 }
 
-data Showing { picture: Picture, walk: ModelWalk, story: WalkStory }
+// `walk` has just the legs that should be drawn: those up to the 500th crossing, and the next one.
+data Showing { picture: Picture, walk: ModelWalk, story: WalkStory, stops_short: Bool }
 
 fn Showing.of(paper: Paper, plan: AntPlan) -> Showing {
   picture = Picture.read(page.draw(scene_of(paper, plan)))
-  Showing { picture, walk: model_walk(paper, plan), story: walk_story(paper, plan) }
+  var walk = model_walk(paper, plan)
+  stops_short = walk.legs.size - 1 > 500
+  walk.legs.truncate(501)
+  Showing { picture, walk, story: walk_story(paper, plan), stops_short }
 }
 
 fn Showing.distance_to(self, spot: Spot) -> F64 {
@@ -52,6 +57,7 @@ fn Showing.sight(self, frame: [Shape], view: View) -> Sight {
     :unrolled => sheets
   }
 
+  expect sheet_of_leg.size == @walk.legs.size
   Sight { walk: @walk, shapes, sheet_of_leg }
 }
 
@@ -154,6 +160,8 @@ fn Showing.check_walking(self, time: F64, spot: Spot) {
   expect rings_in(frame).is_empty()
 }
 
+const goes_on: Text = "The walk goes on: only its first 500 crossings are drawn."
+
 fn Showing.check_finished(self, frame: [Shape]) {
   last = @last_spot()
   for view in View.all {
@@ -164,12 +172,18 @@ fn Showing.check_finished(self, frame: [Shape]) {
     sight.check_ghosts()
 
     rings = rings_in(sight.shapes)
+    if @stops_short {
+      expect rings.is_empty()
+      continue
+    }
+
     expect rings.size == 1 and is_near(rings[0].to_page.apply(0.0, 0.0), sight.point(last))
     expect rings[0].attribute("class") == if @walk.ending is :closed { "closed" } else { "stopped" }
   }
 
-  expect captions_in(frame) == [@story.tally]
-  expect select(frame, "text .title").last()?.text == @story.ending
+  expect captions_in(frame) == [if @stops_short { goes_on } else { @story.tally }]
+  expect select(frame, "text .title").last()?.text
+    == if @stops_short { goes_on } else { @story.ending }
 }
 
 fn Showing.check_leg(self, leg: Size) {
@@ -220,19 +234,50 @@ test "on a long walk, the ant hurries" {
   showing.check_leg(30)
 }
 
+// Each sheet is glued to the next, and the first two seams are twisted.
+fn chain(sheet_count: Size, seam_count: Size) -> Paper {
+  var paper = Paper.new(List.filled_by(sheet_count, sheet => "S{sheet}"))
+  for sheet in 0..seam_count {
+    next = (sheet + 1) % sheet_count
+    paper.glue(Edge { sheet, side: :right }, Edge { sheet: next, side: :left }, sheet < 2)
+  }
+
+  paper
+}
+
 // These rings are on each side of the limits for numbering crossings and for enlarging the ant.
 test "a walk around a ring of many sheets" {
   count = each(8, 10, 16, 18, 24)
-  var ring = Paper.new(List.filled_by(count, sheet => "S{sheet}"))
-  for sheet in 0..count {
-    ring.glue(
-      Edge { sheet, side: :right },
-      Edge { sheet: (sheet + 1) % count, side: :left },
-      sheet < 2,
-    )
-  }
-
-  showing = Showing.of(ring, AntPlan { sheet_pick: 5, x: (1, 2), y: (1, 2), rise: 0, run: 1 })
+  ant = AntPlan { sheet_pick: 5, x: (1, 2), y: (1, 2), rise: 0, run: 1 }
+  showing = Showing.of(chain(count, count), ant)
   showing.check_leg(count - 4)
   showing.check_finished(showing.picture.still())
+}
+
+fn Showing.check_last_leg_and_rest(self) {
+  last = Spot { leg: @walk.legs.size - 1, share: 0.5 }
+  @check_walking(@time_at(last), last)
+  @check_finished(@picture.frame(0.999))
+}
+
+test "a walk is drawn whole up to 500 crossings, whether it closes or is stopped" {
+  set_time_limit(120s)
+  crossings = each(500, 501)
+  paper = chain(crossings + each(0, 1), crossings)
+  showing = Showing.of(paper, AntPlan { sheet_pick: 0, x: (1, 2), y: (1, 2), rise: 0, run: 1 })
+  expect showing.story.legs.size == crossings + 1
+  showing.check_last_leg_and_rest()
+}
+
+// Every edge is glued, so these walks run to many hundreds of crossings.
+test "the picture of a walk on a large paper is the beginning of its story" {
+  set_time_limit(120s)
+  var rng = random.new(each(0..6))
+  var paper = Paper.new(List.filled_by(24, sheet => "S{sheet}"))
+  var edges = paper.edges()
+  rng.shuffle(edit edges)
+  for pair in edges.chunks(2) { paper.glue(pair[0], pair[1], rng.below(2) == 0) }
+
+  showing = Showing.of(paper, AntPlan { sheet_pick: 0, x: (1, 6), y: (1, 2), rise: -4, run: 5 })
+  showing.check_last_leg_and_rest()
 }
