@@ -1,9 +1,7 @@
 # Notes
 
 ## Open questions about the spec
-- **What should `-o` do with a walk that's too long to draw?** The spec sets no limit. Past 100,000
-  crossings it's refused, and neither picture nor story is written. It could instead draw the first
-  part of the walk, and say that it stops short.
+None.
 
 ## Rules that must always hold
 1. The ant reappears at exactly the point that is glued to the one where it left. Nothing is rounded.
@@ -13,6 +11,9 @@
 5. In the unrolled view, the trail is one straight line.
 6. The surface gets its right name, however I cut it into sheets.
 7. The picture never overwrites a description of mine.
+8. What the picture draws is exactly the beginning of the walk that the story tells, and it's cut
+   short exactly when the walk has more than 500 crossings.
+9. A picture that stops short says so, and never shows an ending.
 
 ## Other rules
 - A slope is a whole number or rise/run.
@@ -27,9 +28,10 @@
 - `-o` refuses a file in which any line begins with the word `sheets`, `glue` or `ant`, and a file
   that it can't read. It replaces any other, even a description that's compressed or in UTF-16.
 - If `-o` leads to standard output, as `/dev/stdout` does, the picture is printed without the story.
+  If it leads to standard error, the line that says that the picture stops short is left out.
 - Slopes are printed as rise/run on the ant's current sheet, and aren't reduced.
 - The animation loops. The ant takes 2.4 seconds for a sheet's width, or hurries to finish in 90.
 - Crossings are numbered in the picture only if there are at most 24, and the sheets aren't tiny.
   Where two are in the same place, the later number and trail cover the earlier ones.
 - Seams have 8 colors, which then repeat. The label beside each edge says which edge it's glued to.
-- A viewer that doesn't animate shows the finished walk.
+- A viewer that doesn't animate shows all of the walk that's drawn.

@@ -36,12 +36,15 @@ examples/ also has a tube, a doughnut, a Klein bottle, a cube and a walk into a 
   down and to the right, `2/-3` is up and to the left, and `1/0` is straight up.
 
 Give `-` as the file to read standard input. The exit code is 0 however the walk ends, 1 for a
-mistake in the description, and 2 for a wrong option, a file that can't be read or written, or a
-walk that's too long to draw.
+mistake in the description, and 2 for a wrong option or a file that can't be read or written.
 
-The text alone has no length limit, and takes little memory. The picture grows by about 2.5 KB for
-each crossing, and `-o` refuses a walk of more than 100,000. A browser is already slow to open one
-of a few thousand, so keep slopes small when you want a picture.
+The story has no length limit, and takes little memory. The picture is saved before it's told.
+
+## The picture
+
+A walk of at most 500 crossings is drawn whole, with its ending. A longer one is drawn through its
+first 500 crossings and on to the next edge, with no ending. The picture then says that the walk
+goes on, and a line on standard error says that it shows only the first 500.
 
 ## What's proved, and what's tested
 
@@ -57,8 +60,9 @@ Proved, for every paper and every ant:
 - **Every walk ends.** The ant never reappears in the same way twice, and there are only so many
   ways. The proved limit is loose. A tighter one, 8 × sheets × (|rise| + |run|) crossings, is only
   tested.
-- **The list of legs** that the picture is drawn from has them all, in order, from start to ending.
-  It's refused exactly when the walk has more than 100,000 crossings.
+- **The list of legs** that the picture is drawn from is the beginning of the walk, in order and with
+  none left out. It reaches the ending if the walk has at most 500 crossings, and otherwise stops at
+  the edge after the 500th. A picture that stops short never asks for the verdict or the tally.
 - **Unrolling.** In exact fractions, the whole trail lies on one straight line, with no jump or bend.
 - **The surface's facts.** Each sheet is in one piece, with just the sheets that seams connect it to.
   A piece is one-sided exactly when paint could spread from its first sheet's front to its back. Its
@@ -77,10 +81,10 @@ is only tested:
   gluing of one sheet. Surfaces also do on every gluing of two.
 - The printed story is compared, line for line, with one that those models tell.
 - The SVG is read back and played. Its title, seams, labels, arrows and faces match the paper, and in
-  both views the ant, its trail, the numbers, the captions and the last ring match the models.
+  both views the ant, its trail, the numbers, the captions and the last ring match the models. One
+  that stops short says so, and has no ring.
 - Chromium plays two walks, and checks that dashes and colors mean what the legend says.
 - The messages for mistakes, and the exit codes.
 
 Indexes and overflow are checked at run time wherever they aren't proved safe. Working out one leg is
-proved never to panic. The proofs assume that memory doesn't run out, and the longest picture takes
-about 500 MB, or more if the sheets have long names.
+proved never to panic. The proofs assume that memory doesn't run out.

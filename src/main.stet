@@ -5,7 +5,7 @@ import system
 import ./picture/page
 import ./report
 import ./scene { SceneError }
-import ./walk { WalkTooLong, most_kept_crossings }
+import ./walk { most_drawn_crossings }
 
 // Follows an ant straight across glued square sheets. A description looks like this:
 //
@@ -45,9 +45,14 @@ fn run(options: Options) {
   if options.out is some(out) {
     picture = out.path()
     if holds_description(picture) { fail WouldOverwrite {} }
-    io.save_or_print(picture, add => add(page.draw(described)))
+    drawing = page.draw(described)
+    io.save_or_print(picture, add => add(drawing.svg))
 
-    // An SVG isn't valid with the story after it.
+    // An SVG isn't valid with the notice or the story after it.
+    if drawing.stops_short and not io.is_same_file(picture, "/dev/stderr") {
+      Log.line("ant: the picture shows only the first {most_drawn_crossings} crossings")
+    }
+
     if io.is_same_file(picture, "/dev/stdout") { return }
   }
 
@@ -61,18 +66,12 @@ claim before io.save_or_print(out, _) {
   scene.parse returned _ and any holds_description(path) returned false { identical(out, path) }
 }
 
-fn too_long_to_draw() -> Text {
-  "the ant crosses more than {most_kept_crossings.with_commas()} seams, which is too many to draw."
-    + " Use a simpler slope, or leave out -o"
-}
-
 fn main() -> u8 {
   options = cli.read<Options>("ant") catch e { return cli.report(e) }
   run(options) catch e {
     return match e {
       SceneError(mistake) => io.report(1, "ant: {system.unquoted_line(mistake.explanation())}")
       WouldOverwrite(_) => io.report(2, "ant: the picture would overwrite a description")
-      WalkTooLong(_) => io.report(2, "ant: {system.unquoted_line(too_long_to_draw())}")
       io.Error(reason) => io.report(2, "ant: {reason}")
     }
   }

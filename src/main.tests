@@ -206,3 +206,47 @@ test "a long walk gets a picture of its first 500 crossings, and its whole story
     expect ran.stdout.contains("It crossed 5,000 seams")
   })
 }
+
+test "the picture stops short, and the command says so, exactly past 500 crossings" with scenarios {
+  around = "sheets A\nant A at 1/2 1/2 slope"
+  closes = "The path closes: position, heading and handedness all repeat."
+  stops = "at 1/2: that edge is free, with nothing glued to it."
+  (input, crossings, ending, twists): (Text, Int, Text, Str) = each(
+    ("{doughnut} 251/249", 500, closes, "0 with a twist. That's even, so it isn't mirrored."),
+    ("{doughnut} 251/250", 501, closes, "0 with a twist. That's even, so it isn't mirrored."),
+    (
+      "{around} 1/1000\nglue A.right A.left",
+      500,
+      "The ant stops on A.top {stops}",
+      "0 with a twist. That's even, so it isn't mirrored.",
+    ),
+    (
+      "{around} 1/1002\nglue A.right A.left twist",
+      501,
+      "The ant stops on A.bottom {stops}",
+      "501 with a twist. That's odd, so it's mirrored.",
+    ),
+  )
+
+  with_tool(() => {
+    story = run_command("-", input: input).stdout
+    expect story.ends_with("\n{ending}\nIt crossed {crossings} seams, {twists}\n")
+    expect run_command("- -o walk.svg", input: input)
+      == CommandResult { stdout: story, stderr: if crossings == 500 { "" } else { notice } }
+
+    svg = read_file("walk.svg") else panic("no picture was saved")
+    expect svg.contains(">500. It leaves") and not svg.contains(">501. It leaves")
+    expect svg.contains(goes_on) == (crossings > 500)
+    for words in [ending, "It crossed"] { expect svg.contains(words) == (crossings == 500) }
+  })
+}
+
+test "a long walk's picture doesn't overwrite its description either" with scenarios {
+  input = "{doughnut} 100001/100000\n"
+  with_tool(() => {
+    write_file("long.txt", input)
+    expect run_command("long.txt -o long.txt")
+      == CommandResult { exit_code: 2, stderr: "ant: the picture would overwrite a description\n" }
+    expect read_file("long.txt") == input
+  })
+}

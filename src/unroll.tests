@@ -3,7 +3,7 @@ import ./walk { Walk }
 
 test "a one-sided band unrolls into a row, with every other copy upside down" {
   var walk = Walk.new(ant_at((1, 2), (1, 3), (0, 1)))
-  tiles = tiles_of(walk.finish(one_sheet([(:left, :right, true)])))
+  tiles = tiles_of(walk.first_legs(one_sheet([(:left, :right, true)])))
   expect tiles.map(tile => tile.on_table(0.0, 0.0)) == [(0.0, 0.0), (1.0, 1.0), (2.0, 0.0)]
 }
 
@@ -14,7 +14,7 @@ test "every leg lies on the first one's line, face down if the ant is mirrored" 
   paper = paper_plan.build()
   home = ant_plan.build(paper)
   var walk = Walk.new(home)
-  legs = walk.finish(paper)
+  legs = walk.first_legs(paper)
   for index, tile in tiles_of(legs) {
     for ant in [legs[index].start, legs[index].end] {
       (x, y) = tile.on_table(ant.x.at.to_float(), ant.y.at.to_float())

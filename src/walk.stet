@@ -183,6 +183,30 @@ pub spec fn begin_walk(legs: [Leg], paper: Paper, home: Ant) -> Bool {
     and every leg in legs { leg.is_right(paper, home) }
 }
 
+// The rules leave no choice, so the picture and the story, which each follow the ant, can't differ.
+pub proof fn there_is_one_walk(first: [Leg], second: [Leg], index: Int, paper: Paper, home: Ant) {
+  require begin_walk(first, paper, home), begin_walk(second, paper, home)
+  require 0 <= index < min(first.size, second.size)
+  claim first[index].start == second[index].start and first[index].end == second[index].end
+  claim first[index].outcome == second[index].outcome
+  decreases index
+
+  if index > 0 { there_is_one_walk(first, second, index - 1, paper, home) }
+  same_start_has_same_leg(first[index], second[index], paper, home)
+}
+
+proof fn same_start_has_same_leg(first: Leg, second: Leg, paper: Paper, home: Ant) {
+  require first.is_right(paper, home), second.is_right(paper, home), first.start == second.start
+  claim first.end == second.end and first.outcome == second.outcome
+
+  // A leg passes the starting point at most once.
+  spec back_home = first.start.steps_to_place_of(home)
+  prove (first.outcome is :ends(:closed)) == (second.outcome is :ends(:closed))
+  prove if first.outcome is :ends(:closed) {
+    back_home is some(steps) and first.end == first.start.advanced(steps) == second.end
+  }
+}
+
 pub spec fn places_on_edge(home: Ant) -> Int { max(home.x.at.denominator, home.y.at.denominator) }
 
 // For each place along an edge, there are 32 ways to enter a sheet: by 4 sides, with 4 headings and
@@ -207,50 +231,35 @@ pub proof fn every_walk_ends(legs: [Leg], paper: Paper, home: Ant) {
   if legs.size > 0 { count_arrivals(legs, paper, home) }
 }
 
-// A picture of this many crossings is 250 MB, and takes twice that in memory to draw.
-pub const most_kept_crossings = 100_000
+// By this many crossings the trail fills a sheet, and a browser is slow to open many more.
+pub const most_drawn_crossings = 500
 
-pub data WalkTooLong {}
-
-// Walks from the start to the end, and returns every leg. Fails if there are too many to keep.
-pub fn Walk.finish(edit self, paper: Paper) -> List<Leg> {
+// Returns the legs up to the last crossing that's drawn, and the one after it. If that leg crosses
+// a seam too, the walk goes on, and `@ending` is still none.
+pub fn Walk.first_legs(edit self, paper: Paper) -> List<Leg> {
   require @crossings == 0, @ending is none
   claim terminates
-  claim succeeds  // Every walk gets a picture.
+  claim succeeds           // Every walk gets a picture.
   claim @crossings <= 501  // The ant goes no further than is drawn, which bounds time and memory.
-  claim if succeeds { @crossings <= most_crossings(paper, @home) }
+  claim if @ending is not none { @crossings <= most_crossings(paper, @home) }
   claim @home == old @home
+  claim begin_walk(result, paper, @home)
 
-  // It fails exactly when the walk really has more than 100,000 crossings.
-  claim fails == (@crossings > 100_000)
-  claim if fails {
-    any legs: [Leg] {
-      begin_walk(legs, paper, @home) and legs.size == 100_001 and legs[100_000].leads_to(@ant)
-    }
+  // It stops short exactly when the walk really has more than 500 crossings.
+  claim (@ending is none) == (@crossings > 500)
+  claim match @ending {
+    none => result.size == 501 and result[500].leads_to(@ant)
+    some(ending) => result.size == @crossings + 1
+      and result[@crossings].outcome == :ends(ending)
+      and result[@crossings].end == @ant
   }
 
-  claim if succeeds {
-    result.size == @crossings + 1 and begin_walk(result, paper, @home)
-  }
-
-  claim if succeeds {
-    result.last() is some(last)
-      and last.outcome is :ends(ending)
-      and @ending == ending
-      and @ant == last.end
-  }
-
-  claim if succeeds {
-    @twisted_crossings == result.count(leg => leg.crosses_twist())
-  }
-
-  claim if succeeds {
-    every leg in result { leg.has_right_near_repeat(@home) }
-  }
+  claim @twisted_crossings == result.count(leg => leg.crosses_twist())
+  claim every leg in result { leg.has_right_near_repeat(@home) }
 
   var legs = List<Leg>()
-  while @next_leg(paper) is some(leg) {
-    invariant @crossings <= most_kept_crossings
+  while @crossings <= most_drawn_crossings and @next_leg(paper) is some(leg) {
+    invariant legs.size <= most_drawn_crossings + 1
     invariant @home == old @home and begin_walk(legs, paper, @home)
     invariant legs.size == @crossings + if @ending is none { 0 } else { 1 }
     invariant if legs.size > 0 and @ending is none { legs[legs.size - 1].leads_to(@ant) }
@@ -260,12 +269,11 @@ pub fn Walk.finish(edit self, paper: Paper) -> List<Leg> {
 
     invariant @twisted_crossings == legs.count(each => each.crosses_twist())
 
-    decreases most_crossings(paper, @home) + 1 - legs.size
+    decreases most_drawn_crossings + 1 - legs.size
 
     legs.push(leg)
-    proof every_walk_ends(legs, paper, @home)
-    if @crossings > most_kept_crossings { fail WalkTooLong {} }
   }
 
+  proof every_walk_ends(legs, paper, @home)
   legs
 }

@@ -3,7 +3,7 @@ import ./samples { AntPlan, PaperPlan, ant_at, every_paper, one_sheet, simple_an
 
 fn finished(paper: Paper, home: Ant) -> Walk {
   var walk = Walk.new(home)
-  _ = walk.finish(paper)
+  while walk.next_leg(paper) is not none {}
   walk
 }
 
@@ -35,10 +35,14 @@ test "missing a corner by less than a float can tell is still a miss" {
   expect finished(doughnut, ant_at((1, 2), nearly_half, (1, 1))).ending == :closed
 }
 
-test "the legs of 100,000 crossings are kept, and no more" {
+test "the first legs reach the ending after 500 crossings, and stop short of a 501st's" {
+  crossings = each(500, 501, 100_001, 1_000_000_000_000)
+
+  // From the middle of a doughnut, this slope leads into a corner after that many crossings.
   doughnut = one_sheet([(:left, :right, false), (:top, :bottom, false)])
-  expect finished(doughnut, ant_at((1, 3), (1, 7), (1, 99_999))).crossings == 100_000
-  expect finished(doughnut, ant_at((1, 3), (1, 7), (1, 100_000))) fails WalkTooLong {}
+  var walk = Walk.new(ant_at((1, 2), (1, 2), (1, 2 * crossings + 1)))
+  expect walk.first_legs(doughnut).size == 501
+  expect walk.ending == if crossings == 500 { :corner(:top_right) } else { none }
 }
 
 // After each whole rise and run, the ant is at its starting place on one of the sheets, in one of
@@ -58,7 +62,7 @@ fn Sighting.summary(self) -> Text { "{@sheet} {@x} {@y} {@rise}/{@run} {@is_mirr
 fn check_against_model(paper: Paper, plan: AntPlan) {
   model = model_walk(paper, plan)
   var walk = Walk.new(plan.build(paper))
-  legs = walk.finish(paper)
+  legs = walk.first_legs(paper)
   expect legs.map(leg => (leg.start.summary(), leg.near_repeat?.summary(), leg.end.summary()))
     == model.legs.map(leg => (leg.start.summary(), leg.passing?.summary(), leg.end.summary()))
   expect (model.ending, walk.ending) is (:closed, some(:closed))

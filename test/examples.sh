@@ -29,17 +29,17 @@ awk 'BEGIN {
 }' > large
 check large 'one-sided band' 'path closes' 'crossed 20,002 seams'
 
-# A walk that's too long to draw is refused with a reason, and the last picture is kept.
-cp picture.svg kept.svg
-for run in 100000 1000000000000000; do
-  sed "s|at .*|at 1/3 1/7 slope 1/$run|" "$examples/doughnut.txt" > endless
-  code=0
-  "$PROGRAM" endless -o picture.svg > story 2> complaint || code=$?
-  test "$code" = 2 || { echo "slope 1/$run gave exit code $code"; exit 1; }
-  grep -qF 'more than 100,000 seams' complaint
-  cmp picture.svg kept.svg
+# However long the walk is, its picture is small, and is saved before the story is told.
+for slope in 1/100000 1000000000001/1000000000000; do
+  sed "s|at .*|at 1/3 1/7 slope $slope|" "$examples/doughnut.txt" > endless
+  rm picture.svg
+  timeout 20 "$PROGRAM" endless -o picture.svg 2> notice | head -5 > story
+  grep -q '^1. It leaves' story
+  echo 'ant: the picture shows only the first 500 crossings' | cmp - notice
+  grep -qF 'The walk goes on' picture.svg
+  test "$(wc -c < picture.svg)" -lt 1500000
 done
 
-# The story alone has no such limit.
-sed 's|at .*|at 1/3 1/7 slope 1/100000|' "$examples/doughnut.txt" | "$PROGRAM" - > story
-grep -qF 'crossed 100,001 seams' story
+# The story has no such limit.
+sed 's|at .*|at 1/3 1/7 slope 1/100000|' "$examples/doughnut.txt" > long
+check long 'crossed 100,001 seams'

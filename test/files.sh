@@ -52,3 +52,10 @@ done
 "$PROGRAM" band > story
 "$PROGRAM" band -o /dev/stderr 2> printed.svg | cmp - story
 cmp printed.svg named.svg
+
+# The notice that a picture stops short never ends up in the picture.
+"$PROGRAM" spiral -o /dev/stdout 2> notice | cmp - spiral.svg
+grep -q 'only the first 500' notice
+"$PROGRAM" spiral -o /dev/stdout 2>&1 | cmp - spiral.svg
+"$PROGRAM" spiral -o /dev/stderr 2> printed.svg > story
+cmp printed.svg spiral.svg

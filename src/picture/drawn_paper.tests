@@ -10,7 +10,7 @@ import ./page
 import ./viewer { Picture, Shape, is_near, numbers_in, select }
 
 fn still_of(paper: Paper, plan: AntPlan) -> List<Shape> {
-  Picture.read(page.draw(scene_of(paper, plan))).still()
+  Picture.read(page.draw(scene_of(paper, plan)).svg).still()
 }
 
 test "the sheets are drawn apart, face up and in their rows" (paper_plan: PaperPlan, ant: AntPlan) {

@@ -20,7 +20,7 @@ data Spot { leg: Size, share: F64 }
 data Showing { picture: Picture, walk: ModelWalk, story: WalkStory, stops_short: Bool }
 
 fn Showing.of(paper: Paper, plan: AntPlan) -> Showing {
-  picture = Picture.read(page.draw(scene_of(paper, plan)))
+  picture = Picture.read(page.draw(scene_of(paper, plan)).svg)
   var walk = model_walk(paper, plan)
   stops_short = walk.legs.size - 1 > 500
   walk.legs.truncate(501)

@@ -4,7 +4,7 @@ import /src/report
 import /src/scene { Scene }
 import /src/surface { surfaces_of }
 import /src/unroll { Tile, tiles_of }
-import /src/walk { Leg, Walk }
+import /src/walk { Leg, Walk, most_drawn_crossings }
 import ./geometry { Extent, Panel, number }
 import ./sheets
 import ./timeline { Timeline }
@@ -21,15 +21,28 @@ const panels_top = 126.0
 const shortest_panel = 120.0
 const tallest_panel = 520.0
 
-pub fn draw(scene: Scene) -> Text {
+const walk_goes_on = "The walk goes on: only its first {most_drawn_crossings} crossings are drawn."
+
+// `stops_short` says that the walk is longer than the part that's drawn.
+pub data Drawing { svg: Text, stops_short: Bool }
+
+pub fn draw(scene: Scene) -> Drawing {
+  claim if result.stops_short {
+    report.ending_sentence never called and report.tally_sentence never called
+  }
+
   paper = scene.paper
   surface = surfaces_of(paper).first_where(piece => piece.sheets.has(scene.ant.sheet))
     else panic("every sheet is in a piece")
   title = report.surface_title(paper, surface)
 
   var walk = Walk.new(scene.ant)
-  legs = walk.finish(paper)
-  ending = walk.ending else panic("the walk has finished")
+  legs = walk.first_legs(paper)
+  (verdict, last_caption): (Text, Text) = match walk.ending {
+    some(ending) => (report.ending_sentence(paper, walk.ant, ending), report.tally_sentence(walk))
+    none => (walk_goes_on, walk_goes_on)
+  }
+
   tiles = tiles_of(legs)
   timeline = Timeline.new(legs)
 
@@ -48,12 +61,12 @@ pub fn draw(scene: Scene) -> Text {
     <g id="sheets">{sheets_view(scene, legs, left, timeline)}</g>
     <g id="unrolled">{unrolled_view(scene, legs, tiles, right, timeline)}</g>
     <g transform="translate({margin} {number(below + 40.0)})">{legend}</g>
-    {text_line(report.ending_sentence(paper, walk.ant, ending), "title", below + 92.0, 18.0)}
-    <g id="captions">{captions(scene, walk, legs, timeline, below + 118.0)}</g>
+    {text_line(verdict, "title", below + 92.0, 18.0)}
+    <g id="captions">{captions(scene, legs, last_caption, timeline, below + 118.0)}</g>
     </svg>
 
     """
-  page.xml()
+  Drawing { svg: page.xml(), stops_short: walk.ending is none }
 }
 
 // Divides the page between the two views, and makes them as tall as either needs.
@@ -101,8 +114,8 @@ fn unrolled_view(
   view
 }
 
-// During each leg, says how the ant got there, and at the end, what it crossed in all.
-fn captions(scene: Scene, walk: Walk, legs: [Leg], timeline: Timeline, y: F64) -> List<Html> {
+// During each leg, says how the ant got there. `last` is shown while it rests.
+fn captions(scene: Scene, legs: [Leg], last: Str, timeline: Timeline, y: F64) -> List<Html> {
   var shown = List<Html>(), news = report.start_sentence(scene.paper, scene.ant)
   for index, leg in legs {
     var lines = text_line(news, "caption", y, 16.0)
@@ -117,8 +130,8 @@ fn captions(scene: Scene, walk: Walk, legs: [Leg], timeline: Timeline, y: F64) -
     }
   }
 
-  tally = text_line(report.tally_sentence(walk), "caption", y, 16.0)
-  shown.push("<g>{timeline.show_after(timeline.length)}{tally}</g>\n")
+  last_line = text_line(last, "caption", y, 16.0)
+  shown.push("<g>{timeline.show_after(timeline.length)}{last_line}</g>\n")
   shown
 }
 

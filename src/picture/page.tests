@@ -14,7 +14,7 @@ test "the unrolled trail is drawn as one straight line, with the ant's slope" (
   paper_plan: PaperPlan,
   ant_plan: AntPlan,
 ) {
-  svg = draw(scene_of(paper_plan.build(), ant_plan))
+  svg = draw(scene_of(paper_plan.build(), ant_plan)).svg
   lines = pieces_between(try svg.cut_text("id=\"unrolled\"").1, "class='trail ", ">")
     .map(tag => numbers_in(pieces_between(tag, "points='", "'")[0]))
   (run, rise) = (F64(ant_plan.run), F64(ant_plan.rise))
@@ -37,14 +37,14 @@ test "both views color each leg by the ant's handedness" (
 ) {
   scene = scene_of(paper_plan.build(), ant_plan)
   var walk = Walk.new(scene.ant)
-  expected = walk.finish(scene.paper).map(leg => leg.start.is_mirrored)
-  expect pieces_between(draw(scene), "class='trail ", "'").map(class => class == "mirrored")
+  expected = walk.first_legs(scene.paper).map(leg => leg.start.is_mirrored)
+  expect pieces_between(draw(scene).svg, "class='trail ", "'").map(class => class == "mirrored")
     == expected + expected
 }
 
 test "the captions tell the same story as the command" (paper_plan: PaperPlan, ant_plan: AntPlan) {
   scene = scene_of(paper_plan.build(), ant_plan)
-  svg = draw(scene).replace("&#39;", "'")
+  svg = draw(scene).svg.replace("&#39;", "'")
   var is_about_ant = false
   report.tell(scene, line => {
     is_about_ant = is_about_ant or line.is_empty()
@@ -54,7 +54,9 @@ test "the captions tell the same story as the command" (paper_plan: PaperPlan, a
 
 test "a crossing is numbered twice on the sheets and once unrolled, unless there are many" {
   doughnut = "sheets A\nglue A.left A.right\nglue A.top A.bottom\nant A at 1/2 1/7 slope"
-  expect draw(parse("{doughnut} 2/3")).count("class=\"badge") == 15
-  expect draw(parse("{doughnut} 11/13")).count("class=\"badge") == 48  // The copies are too small.
-  expect draw(parse("{doughnut} 12/13")).count("class=\"badge") == 0
+  expect draw(parse("{doughnut} 2/3")).svg.count("class=\"badge") == 15
+
+  // The copies are too small.
+  expect draw(parse("{doughnut} 11/13")).svg.count("class=\"badge") == 48
+  expect draw(parse("{doughnut} 12/13")).svg.count("class=\"badge") == 0
 }

@@ -3,7 +3,7 @@ import /src/walk { Walk }
 
 fn timeline_on_band(home: Ant) -> Timeline {
   var walk = Walk.new(home)
-  Timeline.new(walk.finish(one_sheet([(:left, :right, true)])))
+  Timeline.new(walk.first_legs(one_sheet([(:left, :right, true)])))
 }
 
 test "each leg takes time in proportion to its length" {

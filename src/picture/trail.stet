@@ -2,7 +2,7 @@
 import markup
 import /src/ant { Ant }
 import /src/square { Side }
-import /src/walk { Leg }
+import /src/walk { Ending, Leg }
 import ./geometry { Placement, Point, art_size, number }
 import ./timeline { Timeline }
 
@@ -153,14 +153,22 @@ fn overhang(leg: Leg, side: Side) -> F64 {
   if leaves_here or leg.start.is_on(side) { 0.0 } else { ant_radius }
 }
 
-// The ant where its walk ends, in a ring that says whether the path closed.
+// The ant at the end of the last leg that's drawn.
 fn resting_ant(leg: Leg, placement: Placement, timeline: Timeline) -> Html {
-  (at, size) = (on_sheet(leg.end), magnification(placement))
-  ring = if leg.outcome is :ends(:closed) { "closed" } else { "stopped" }
+  size = magnification(placement)
+  ring: Html = if leg.outcome is :ends(ending) { ending_ring(ending, leg.end, size) } else { "" }
   """
     <g class="{handedness(leg.end)}" transform="{placement.transform()}">
-    <circle class="{ring}" r="22" transform="translate({at.text()}) scale({number(size)})"/>
+    {ring}
     {standing_ant(leg.end, size)}{timeline.show_after(timeline.length)}</g>
 
+    """
+}
+
+// The ring's look says whether the path closed.
+fn ending_ring(ending: Ending, ant: Ant, size: F64) -> Html {
+  (class, at) = (if ending is :closed { "closed" } else { "stopped" }, on_sheet(ant))
+  """
+    <circle class="{class}" r="22" transform="translate({at.text()}) scale({number(size)})"/>
     """
 }

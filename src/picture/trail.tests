@@ -3,7 +3,7 @@ import /src/walk { Walk }
 
 fn legs_on_band() -> List<Leg> {
   var walk = Walk.new(ant_at((1, 2), (1, 4), (1, 1)))
-  walk.finish(one_sheet([(:left, :right, true)]))
+  walk.first_legs(one_sheet([(:left, :right, true)]))
 }
 
 test "the ant faces the way it walks, and is flipped when it's mirrored" {
