@@ -98,6 +98,21 @@ test "each edge is drawn and labeled as it's glued" (paper_plan: PaperPlan, ant:
   expect colors.size == min(glued_edges / 2, 8)
 }
 
+// An arrow's path has a closed triangle for each head.
+fn DrawnEdge.look(self) -> (Text, Int) {
+  arrow = @arrow else panic("a seam has an arrow")
+  expect arrow.attribute("fill") == @line.attribute("stroke")
+  (arrow.attribute("fill"), arrow.attribute("d").count("z"))
+}
+
+const cube: Str = embed "../../examples/cube.txt"
+
+test "on the cube, east.right and east.bottom don't look as if they were glued together" {
+  shapes = Picture.read(page.draw(scene.parse(cube)).svg).still()
+  expect drawn_edge(shapes, Edge { sheet: 1, side: :right }).look()
+    != drawn_edge(shapes, Edge { sheet: 1, side: :bottom }).look()
+}
+
 test "each unrolled copy is of the ant's sheet, and shows its back when the ant is mirrored" (
   paper_plan: PaperPlan,
   ant: AntPlan,
