@@ -18,9 +18,20 @@ pub type Paper { pub readonly names: List<Text>, seams: Map<Edge, Seam> }
   }
   claim every edge, _ in @seams { edge.sheet < @names.size }
 
+  // Each seam has a number of its own, and none is skipped.
+  claim @seams.size % 2 == 0
+  claim every _, seam in @seams { seam.number < @seams.size / 2 }
+  claim every edge, seam in @seams {
+    every other, its_seam in @seams {
+      if its_seam.number == seam.number { other == edge or other == seam.other }
+    }
+  }
+
 pub type GlueError = same_edge | already_glued(Edge)
 
 pub fn Paper.new(take names: List<Text>) -> Paper { Paper { names, seams: Map() } }
+
+pub spec fn Paper.seam_count(self) -> Int { @seams.size / 2 }
 
 // Returns none for a free edge.
 pub fn Paper.seam_at(self, edge: Edge) -> Seam? { @seams.get(edge) }

@@ -1,4 +1,5 @@
 // Generated inputs that the tests of several modules share.
+import random
 import ./ant { Ant, Heading }
 import ./fraction { Fraction }
 import ./paper { Edge, Paper }
@@ -22,6 +23,15 @@ pub fn PaperPlan.build(self) -> Paper {
     built.glue(first, second, gluing.is_twisted)
   }
 
+  built
+}
+
+// A paper of any size, whose seams join edges at random.
+pub fn shuffled_paper(sheet_count: Size, seam_count: Size, seed: u32) -> Paper {
+  var rng = random.new(seed), built = Paper.new(List.filled_by(sheet_count, sheet => "S{sheet}"))
+  var edges = built.edges()
+  rng.shuffle(edit edges)
+  for pair in edges[..2 * seam_count].chunks(2) { built.glue(pair[0], pair[1], rng.below(2) == 0) }
   built
 }
 

@@ -1,7 +1,7 @@
 // The finished picture describes the paper truly.
 import /src/model { model_walk }
 import /src/paper { Edge, Paper }
-import /src/samples { AntPlan, PaperPlan, scene_of }
+import /src/samples { AntPlan, PaperPlan, scene_of, shuffled_paper }
 import /src/scene
 import /src/square { Side }
 import /src/story_model { surface_lines }
@@ -111,6 +111,42 @@ test "on the cube, east.right and east.bottom don't look as if they were glued t
   shapes = Picture.read(page.draw(scene.parse(cube)).svg).still()
   expect drawn_edge(shapes, Edge { sheet: 1, side: :right }).look()
     != drawn_edge(shapes, Edge { sheet: 1, side: :bottom }).look()
+}
+
+fn check_looks(paper: Paper, seam_count: Size, ant: AntPlan) {
+  shapes = still_of(paper, ant).filter(shape => not shape.marks.has("#ant"))
+  sheets_view = select(shapes, "#sheets")
+  glued = paper.edges().filter(edge => paper.seam_at(edge) is not none)
+  drawn = glued.map(edge => drawn_edge(sheets_view, edge))
+  for index, edge in glued {
+    seam = paper.seam_at(edge) else panic("it's glued")
+    look = drawn[index].look()
+    expect 1 <= look.1 <= if seam_count <= 8 { 1 } else { 3 }
+    for other_index, other in glued {
+      is_alike = drawn[other_index].look() == look
+      if other == seam.other {
+        expect is_alike
+        expect (drawn[index].points_clockwise() == drawn[other_index].points_clockwise())
+          == seam.is_twisted
+      } else if other != edge and seam_count <= 24 {
+        expect not is_alike
+      }
+    }
+  }
+
+  // Each unrolled copy has the same lines and arrows as its sheet.
+  for sheet in 0..paper.names.size {
+    art = select(sheets_view, "#sheet{sheet} path").map(path => path.tag)
+    for copied in select(shapes, "#unrolled #sheet{sheet} path").chunks(art.size) {
+      expect copied.map(path => path.tag) == art
+    }
+  }
+}
+
+test "up to 24 seams, two edges look alike exactly when they're glued to each other" {
+  seam_count = each(0..=26)
+  ant = AntPlan { sheet_pick: 0, x: (1, 2), y: (1, 1), rise: 1, run: 1 }
+  check_looks(shuffled_paper(13, seam_count, u32(seam_count)), seam_count, ant)
 }
 
 test "each unrolled copy is of the ant's sheet, and shows its back when the ant is mirrored" (

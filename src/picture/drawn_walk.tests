@@ -1,8 +1,7 @@
 // At each moment, both views show the ant where the slow model has it.
-import random
 import /src/model { ModelWalk, Sighting, model_walk }
 import /src/paper { Edge, Paper }
-import /src/samples { AntPlan, Gluing, PaperPlan, every_paper, scene_of }
+import /src/samples { AntPlan, Gluing, PaperPlan, every_paper, scene_of, shuffled_paper }
 import /src/story_model { WalkStory, walk_story }
 import ./geometry { Point }
 import ./page
@@ -272,12 +271,7 @@ test "a walk is drawn whole up to 500 crossings, whether it closes or is stopped
 // Every edge is glued, so these walks run to many hundreds of crossings.
 test "the picture of a walk on a large paper is the beginning of its story" {
   set_time_limit(120s)
-  var rng = random.new(each(0..6))
-  var paper = Paper.new(List.filled_by(24, sheet => "S{sheet}"))
-  var edges = paper.edges()
-  rng.shuffle(edit edges)
-  for pair in edges.chunks(2) { paper.glue(pair[0], pair[1], rng.below(2) == 0) }
-
+  paper = shuffled_paper(24, 48, u32(each(0..6)))
   showing = Showing.of(paper, AntPlan { sheet_pick: 0, x: (1, 6), y: (1, 2), rise: -4, run: 5 })
   showing.check_last_leg_and_rest()
 }

@@ -34,6 +34,18 @@ const seam_colors: [Str; 8] = [
   "#2a9d6f", "#ee9322", "#8e5bc4", "#19a7b8", "#a9743f", "#e377b5", "#9aa61c", "#55606e",
 ]
 
+// All that tells one seam from another, apart from its label and whether it's twisted.
+data Look { color: Str }
+
+fn look_of(seam: Seam) -> Look { Look { color: seam_colors[seam.number % seam_colors.size] } }
+
+pub proof fn only_glued_edges_look_alike(paper: Paper, first: Edge, second: Edge) {
+  require paper.seam_count() <= 24, first != second
+  claim if paper.seam_at(first) is some(one) and paper.seam_at(second) is some(two) {
+    (look_of(one) == look_of(two)) == (one.other == second)
+  }
+}
+
 // Each edge is drawn as if it ran along the x axis, from the end that places are measured from.
 table edge_transform(side: Side) -> Str {
   :left   => "translate(0 100) rotate(-90)"
@@ -70,7 +82,7 @@ fn font_size(text: Str, largest: F64) -> Text {
 fn edge_art(paper: Paper, edge: Edge) -> Html {
   transform = edge_transform(edge.side)
   seam = paper.seam_at(edge) else return "<path class='free' transform='{transform}' d='M0 0H100'/>"
-  color = seam_colors[seam.number % seam_colors.size]
+  color = look_of(seam).color
   kind = if seam.is_twisted { "seam twisted" } else { "seam" }
   arrow = if points_forward(edge, seam) { "M56 0L45 -5V5z" } else { "M44 0L55 -5V5z" }
   """
