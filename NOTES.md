@@ -14,6 +14,7 @@ None.
 8. What the picture draws is exactly the beginning of the walk that the story tells, and it's cut
    short exactly when the walk has more than 500 crossings.
 9. A picture that stops short says so, and never shows an ending.
+10. On a paper of up to 24 seams, two glued edges look alike exactly when they're glued to each other.
 
 ## Other rules
 - A slope is a whole number or rise/run.
@@ -33,5 +34,6 @@ None.
 - The animation loops. The ant takes 2.4 seconds for a sheet's width, or hurries to finish in 90.
 - Crossings are numbered in the picture only if there are at most 24, and the sheets aren't tiny.
   Where two are in the same place, the later number and trail cover the earlier ones.
-- Seams have 8 colors, which then repeat. The label beside each edge says which edge it's glued to.
+- Seams get their looks in the order of their `glue` lines: 8 colors with one arrowhead, then with
+  two, then with three.
 - A viewer that doesn't animate shows all of the walk that's drawn.

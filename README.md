@@ -46,6 +46,10 @@ A walk of at most 500 crossings is drawn whole, with its ending. A longer one is
 first 500 crossings and on to the next edge, with no ending. The picture then says that the walk
 goes on, and a line on standard error says that it shows only the first 500.
 
+Each seam has a look of its own: one of 8 colors, and one, two or three arrowheads. Papers of up to
+8 seams have just one arrowhead. Past 24 seams the looks repeat, so go by the label beside each edge.
+Dashes mean a twist.
+
 ## What's proved, and what's tested
 
 Proved, for every paper and every ant:
@@ -64,6 +68,8 @@ Proved, for every paper and every ant:
   none left out. It reaches the ending if the walk has at most 500 crossings, and otherwise stops at
   the edge after the 500th. A picture that stops short never asks for the verdict or the tally.
 - **Unrolling.** In exact fractions, the whole trail lies on one straight line, with no jump or bend.
+- **Seams' looks.** On a paper of up to 24 seams, two glued edges are given the same color and number
+  of arrowheads exactly when they're glued to each other. That they're drawn so is only tested.
 - **The surface's facts.** Each sheet is in one piece, with just the sheets that seams connect it to.
   A piece is one-sided exactly when paint could spread from its first sheet's front to its back. Its
   vertices, edges and rims are those that the glue makes, each counted once.

@@ -35,9 +35,18 @@ const seam_colors: [Str; 8] = [
 ]
 
 // All that tells one seam from another, apart from its label and whether it's twisted.
-data Look { color: Str }
+data Look { color: Str, arrowheads: Int }
 
-fn look_of(seam: Seam) -> Look { Look { color: seam_colors[seam.number % seam_colors.size] } }
+// Each time that the colors run out, the arrows get another head, up to three.
+fn look_of(seam: Seam) -> Look {
+  claim 1 <= result.arrowheads <= 3
+  claim if seam.number < 8 { result.arrowheads == 1 }
+
+  Look {
+    color: seam_colors[seam.number % seam_colors.size],
+    arrowheads: 1 + seam.number / seam_colors.size % 3,
+  }
+}
 
 pub proof fn only_glued_edges_look_alike(paper: Paper, first: Edge, second: Edge) {
   require paper.seam_count() <= 24, first != second
@@ -82,13 +91,24 @@ fn font_size(text: Str, largest: F64) -> Text {
 fn edge_art(paper: Paper, edge: Edge) -> Html {
   transform = edge_transform(edge.side)
   seam = paper.seam_at(edge) else return "<path class='free' transform='{transform}' d='M0 0H100'/>"
-  color = look_of(seam).color
+  Look { color, arrowheads } = look_of(seam)
   kind = if seam.is_twisted { "seam twisted" } else { "seam" }
-  arrow = if points_forward(edge, seam) { "M56 0L45 -5V5z" } else { "M44 0L55 -5V5z" }
+  arrow = arrow_path(arrowheads, points_forward(edge, seam))
   """
     <g transform="{transform}"><path class="{kind}" stroke="{color}" d="M0 0H100"/>
     <path fill="{color}" d="{arrow}"/></g>
     """
+}
+
+// The heads are in a row at the middle of the edge, and each one's tip just enters the next.
+fn arrow_path(arrowheads: Int, is_forward: Bool) -> Text {
+  direction = if is_forward { 1 } else { -1 }
+  heads = List.filled_by(arrowheads, head => {
+    base = 10 * head - 5 * arrowheads
+    "M{50 + direction * (base + 11)} 0L{50 + direction * base} -5V5z"
+  })
+
+  heads.join("")
 }
 
 // A seam's two arrows lie on each other when it's glued. The earlier edge's points right or up.
