@@ -1,8 +1,9 @@
 // The numbers of the crossings can be read, and hide nothing that shows how the paper is glued.
+import /src/samples { AntPlan, PaperPlan, every_paper, scene_of, shuffled_paper }
 import /src/scene { Scene }
 import ./geometry { Point }
 import ./page
-import ./viewer { Picture, Shape, numbers_in, select }
+import ./viewer { Picture, Shape, is_near, numbers_in, select }
 
 fn views_of(described: Scene) -> [List<Shape>; 2] {
   shapes = Picture.read(page.draw(described).svg).still()
@@ -71,6 +72,87 @@ fn check_nothing_is_covered(view: [Shape]) {
   }
 }
 
+// Where each number belongs, in the order that they're drawn: where the ant reappears, and then on
+// the sheets, where it left. drawn_walk.tests checks the routes against the model.
+fn crossing_points(view: [Shape]) -> List<Point> {
+  routes = select(view, "polyline .route").map(route => numbers_in(route.attribute("points")))
+  var points = List<Point>()
+  for next in 1..routes.size {
+    points.push(Point { x: routes[next][0], y: routes[next][1] })
+    if view[0].marks.has("#sheets") {
+      points.push(Point { x: routes[next - 1][2], y: routes[next - 1][3] })
+    }
+  }
+
+  points
+}
+
+fn check_each_is_beside_its_crossing(discs: [Disc], points: [Point]) {
+  expect discs.size == points.size
+  for index, disc in discs {
+    distance = gap(disc.center, points[index])
+    expect distance > disc.radius
+    expect points.all(point => gap(disc.center, point) > distance - 0.04)
+
+    // Those that share its point touch one another, and rise to the right or downward.
+    var row = List<Disc>()
+    for other, point in points {
+      if gap(point, points[index]) < 0.02 { row.push(discs[other]) }
+    }
+
+    (first, last) = (row[0].center, row[row.size - 1].center)
+    expect row.map(each => each.count).is_sorted()
+    expect [(1.0, 0.0), (0.0, 1.0)].any(((x, y)) => {
+      along = 2.0 * disc.radius * F64(row.count(each => each.count < disc.count))
+      is_near(disc.center, Point { x: first.x + x * along, y: first.y + y * along })
+    })
+
+    middle = Point { x: (first.x + last.x) / 2.0, y: (first.y + last.y) / 2.0 }
+    expect gap(middle, points[index]) < 36.04
+  }
+}
+
+// A view has all of its numbers or none, and has them if its crossings are plainly far enough
+// apart.
+fn check_numbers(described: Scene) {
+  for view in views_of(described) {
+    (discs, points) = (discs_in(view), crossing_points(view))
+    if discs.is_empty() {
+      sheet = select(view, ".name")[0]
+      has_room = select(view, "polyline .route").size - 1 <= 24
+        and gap(sheet.sheet_point(0.0, 0.0), sheet.sheet_point(1.0, 0.0)) >= 80.0
+        and points.all(point => {
+          sharing = points.count(other => gap(point, other) < 0.02)
+          sharing <= 2 and points.count(other => gap(point, other) < 30.0 * F64(sharing)) == sharing
+        })
+
+      expect points.is_empty() or not has_room
+    } else {
+      check_nothing_is_covered(view)
+      check_each_is_beside_its_crossing(discs, points)
+    }
+  }
+}
+
+test "each number is beside its crossing, and covers nothing" (paper: PaperPlan, ant: AntPlan) {
+  check_numbers(scene_of(paper.build(), ant))
+}
+
+// On these walks, many crossings share a point or fall on an arrow.
+test "so it is on every gluing of one sheet" {
+  (rise, run) = each((0, 1), (1, -1), (2, 1))
+  y = each((1, 1), (1, 5))
+  for paper in every_paper(1) {
+    check_numbers(scene_of(paper, AntPlan { sheet_pick: 0, x: (1, 2), y, rise, run }))
+  }
+}
+
+test "so it is beside arrows of two and three heads" {
+  paper = shuffled_paper(10, 20, u32(each(0..20)))
+  ant = AntPlan { sheet_pick: 0, x: (1, 2), y: each((1, 1), (2, 3)), rise: 0, run: 1 }
+  check_numbers(scene_of(paper, ant))
+}
+
 const examples = embed "../../examples/"
 
 const four_on_a_point =
@@ -78,9 +160,7 @@ const four_on_a_point =
 
 test "the examples keep all of their numbers, and so does a walk with four on one point" {
   descriptions = examples.map(((_, bytes)) => bytes.utf8_lossy()) + [four_on_a_point]
-  [sheets, unrolled] = views_of(scene.parse(descriptions[each(0..descriptions.size)]))
-  crossings = select(unrolled, "polyline .route").size - 1
-  expect discs_in(sheets).size == 2 * crossings and discs_in(unrolled).size == crossings
-  check_nothing_is_covered(sheets)
-  check_nothing_is_covered(unrolled)
+  described = scene.parse(descriptions[each(0..descriptions.size)])
+  expect views_of(described).all(view => not discs_in(view).is_empty())
+  check_numbers(described)
 }
