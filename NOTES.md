@@ -32,8 +32,8 @@ None.
   If it leads to standard error, the line that says that the picture stops short is left out.
 - Slopes are printed as rise/run on the ant's current sheet, and aren't reduced.
 - The animation loops. The ant takes 2.4 seconds for a sheet's width, or hurries to finish in 90.
-- Crossings are numbered in the picture only if there are at most 24, and the sheets aren't tiny.
-  Where two are in the same place, the later number and trail cover the earlier ones.
+- Numbers that share a point read from left to right, or downward if they don't fit across. Numbers
+  are drawn over the trail, the ant and its ring.
 - Seams get their looks in the order of their `glue` lines: 8 colors with one arrowhead, then with
   two, then with three.
 - A viewer that doesn't animate shows all of the walk that's drawn.

@@ -50,6 +50,15 @@ Each seam has a look of its own: one of 8 colors, and one, two or three arrowhea
 8 seams have just one arrowhead. Past 24 seams the looks repeat, so go by the label beside each edge.
 Dashes mean a twist.
 
+Each crossing's number is set beside it, and covers no other number, arrow or label. Numbers that
+share a point are side by side, in order. A view leaves out all of its numbers if:
+- the walk has more than 24 crossings,
+- its sheets are less than 45 pixels wide, on a page of 1,200, or
+- no clear spot is found for one of them. The spot has to be nearer to its own crossing than to any
+  other, and the number, or the middle of its row, within 36 pixels of it. That can fail where
+  crossings are less than about 30 pixels apart, as in a corner, or several share a point on a small
+  sheet.
+
 ## What's proved, and what's tested
 
 Proved, for every paper and every ant:
@@ -89,7 +98,9 @@ is only tested:
 - The SVG is read back and played. Its title, seams, labels, arrows and faces match the paper, and in
   both views the ant, its trail, the numbers, the captions and the last ring match the models. One
   that stops short says so, and has no ring.
-- Chromium plays two walks, and checks that dashes and colors mean what the legend says.
+- Each number is beside its crossing, in order, and covers no other number, arrow or label.
+- Chromium plays two walks, and checks that dashes and colors mean what the legend says, and that
+  with real fonts the numbers miss the labels.
 - The messages for mistakes, and the exit codes.
 
 Indexes and overflow are checked at run time wherever they aren't proved safe. Working out one leg is

@@ -57,6 +57,17 @@ for (const [words, property, alike, unlike] of [
 const rings = all(".closed, .stopped");
 check(rings.length == 2 && rings.every(ring => isDashed(ring) != closes), "the ring is wrong");
 
+// With real fonts, each number is inside its badge, and each badge is clear of the labels.
+svg.setCurrentTime(0.999 * parseFloat(svg.querySelector("[keyTimes]").getAttribute("dur")));
+const box = node => node.getBoundingClientRect();
+const meet = (a, b) => a.left < b.right && b.left < a.right && a.top < b.bottom && b.top < a.bottom;
+check(all("#sheets .badge").length > 0 && all(".badge").every(isShown), "numbers are missing");
+for (const badge of all(".badge")) {
+  const disc = box(badge.querySelector("circle"));
+  check(box(badge.querySelector("text")).width < disc.width, "a number is wider than its badge");
+  check(!all(".label text").some(label => meet(disc, box(label))), "a number covers a label");
+}
+
 // The leaf is all that makes the ant reach further to one side of its path than to the other.
 const art = svg.querySelector("#body").getBBox();
 check(-art.y > 2 * (art.y + art.height), "the leaf isn't on the ant's left");

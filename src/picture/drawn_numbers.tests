@@ -66,9 +66,7 @@ fn check_nothing_is_covered(view: [Shape]) {
 
   // The numbers come last, so that no trail, ant or ring lies over them.
   if view.find_where(shape => shape.marks.has(".badge")) is some(first) {
-    expect view[first..].all(
-      shape => shape.marks.has(".badge") or shape.tag.name is "g" | "animate"
-    )
+    expect view[first..].all(shape => shape.marks.has(".badge"))
   }
 }
 
@@ -91,7 +89,6 @@ fn check_each_is_beside_its_crossing(discs: [Disc], points: [Point]) {
   expect discs.size == points.size
   for index, disc in discs {
     distance = gap(disc.center, points[index])
-    expect distance > disc.radius
     expect points.all(point => gap(disc.center, point) > distance - 0.04)
 
     // Those that share its point touch one another, and rise to the right or downward.
@@ -162,5 +159,25 @@ test "the examples keep all of their numbers, and so does a walk with four on on
   descriptions = examples.map(((_, bytes)) => bytes.utf8_lossy()) + [four_on_a_point]
   described = scene.parse(descriptions[each(0..descriptions.size)])
   expect views_of(described).all(view => not discs_in(view).is_empty())
+  check_numbers(described)
+}
+
+test "numbers make way for each other in a crowded corner" {
+  described = scene.parse("""
+    sheets A B C
+    glue B.right C.right
+    glue B.top B.bottom twist
+    glue C.top C.left twist
+    glue A.top C.bottom twist
+    glue A.bottom A.right
+    ant A at 5/7 7/9 slope -4/2
+    """)
+  expect views_of(described).map(view => discs_in(view).size) == [12, 6]
+  check_numbers(described)
+}
+
+test "a view that hasn't room for all of its numbers has none, and the other keeps its own" {
+  described = scene.parse("sheets A\nglue A.right A.left\nant A at 1/2 9/10 slope 1/100")
+  expect views_of(described).map(view => discs_in(view).size) == [0, 10]
   check_numbers(described)
 }

@@ -16,14 +16,20 @@ table View | mark: Str {
 data Spot { leg: Size, share: F64 }
 
 // `walk` has just the legs that should be drawn: those up to the 500th crossing, and the next one.
-data Showing { picture: Picture, walk: ModelWalk, story: WalkStory, stops_short: Bool }
+data Showing {
+  picture: Picture,
+  still: List<Shape>,
+  walk: ModelWalk,
+  story: WalkStory,
+  stops_short: Bool,
+}
 
 fn Showing.of(paper: Paper, plan: AntPlan) -> Showing {
   picture = Picture.read(page.draw(scene_of(paper, plan)).svg)
   var walk = model_walk(paper, plan)
   stops_short = walk.legs.size - 1 > 500
   walk.legs.truncate(501)
-  Showing { picture, walk, story: walk_story(paper, plan), stops_short }
+  Showing { still: picture.still(), picture, walk, story: walk_story(paper, plan), stops_short }
 }
 
 fn Showing.distance_to(self, spot: Spot) -> F64 {
@@ -118,22 +124,25 @@ fn Sight.check_ghosts(self) {
   }
 }
 
-// Each crossing so far is numbered where the ant reappeared, and on the sheets, where it left.
-fn Sight.check_badges(self, view: View, crossed: Size) {
-  var expected = List<(Int, Spot)>()
-  if @walk.legs.size - 1 <= 24 and 100.0 * @sheet_of_leg[0].to_page.a >= 45.0 {
+// Each crossing so far is numbered for where the ant reappeared, and on the sheets, where it left.
+// The numbers stand as in the finished picture, which drawn_numbers.tests checks.
+fn Sight.check_badges(self, view: View, crossed: Size, finished: [Shape]) {
+  in_the_end = select(finished, "{view.mark} .badge text")
+  var expected = List<(Int, Size)>()
+  if not in_the_end.is_empty() {
+    expect @walk.legs.size - 1 <= 24 and 100.0 * @sheet_of_leg[0].to_page.a >= 45.0
     for count in 1..=crossed {
-      expected.push((count, Spot { leg: count, share: 0.0 }))
-      if view is :sheets { expected.push((count, Spot { leg: count - 1, share: 1.0 })) }
+      expected.push((count, count))
+      if view is :sheets { expected.push((count, count - 1)) }
     }
   }
 
   badges = select(@shapes, ".badge text")
   expect badges.size == expected.size
-  for index, (count, spot) in expected {
+  for index, (count, leg) in expected {
     badge = badges[index]
-    expect badge.text == "{count}" and is_near(badge.to_page.apply(0.0, 0.0), @point(spot))
-    expect badge.marks.has(color_of(@walk.legs[spot.leg].start))
+    expect badge.text == "{count}" and badge.to_page == in_the_end[index].to_page
+    expect badge.marks.has(color_of(@walk.legs[leg].start))
   }
 }
 
@@ -151,7 +160,7 @@ fn Showing.check_walking(self, time: F64, spot: Spot) {
     sight = @sight(frame, view)
     sight.check_ant(spot)
     sight.check_trail(spot)
-    sight.check_badges(view, spot.leg)
+    sight.check_badges(view, spot.leg, @still)
   }
 
   told = @story.legs[spot.leg]
@@ -167,7 +176,7 @@ fn Showing.check_finished(self, frame: [Shape]) {
     sight = @sight(frame, view)
     sight.check_ant(last)
     sight.check_trail(last)
-    sight.check_badges(view, last.leg)
+    sight.check_badges(view, last.leg, @still)
     sight.check_ghosts()
 
     rings = rings_in(sight.shapes)
@@ -193,7 +202,7 @@ fn Showing.check_leg(self, leg: Size) {
 
 test "a viewer that doesn't animate shows the finished walk" (paper: PaperPlan, ant: AntPlan) {
   showing = Showing.of(paper.build(), ant)
-  showing.check_finished(showing.picture.still())
+  showing.check_finished(showing.still)
 }
 
 test "the animation waits, walks at a steady speed and rests" (
@@ -217,7 +226,7 @@ test "every leg is animated, on every gluing of one sheet" {
   for paper in every_paper(1) {
     showing = Showing.of(paper, AntPlan { sheet_pick: 0, x: (1, 2), y: (1, 2), rise, run })
     for leg in 0..showing.walk.legs.size { showing.check_leg(leg) }
-    showing.check_finished(showing.picture.still())
+    showing.check_finished(showing.still)
   }
 }
 
@@ -250,7 +259,7 @@ test "a walk around a ring of many sheets" {
   ant = AntPlan { sheet_pick: 5, x: (1, 2), y: (1, 2), rise: 0, run: 1 }
   showing = Showing.of(chain(count, count), ant)
   showing.check_leg(count - 4)
-  showing.check_finished(showing.picture.still())
+  showing.check_finished(showing.still)
 }
 
 fn Showing.check_last_leg_and_rest(self) {

@@ -6,6 +6,34 @@ pub Point is Shown {
   fn text(self) -> Text { "{number(@x)} {number(@y)}" }
 }
 
+pub fn Point.plus(self, step: Point, times: F64 = 1.0) -> Point {
+  Point { x: @x + times * step.x, y: @y + times * step.y }
+}
+
+pub fn Point.distance_to(self, other: Point) -> F64 { (other.x - @x).hypot(other.y - @y) }
+
+// An upright rectangle.
+pub data Rect { left: F64, top: F64, right: F64, bottom: F64 }
+
+// The smallest rectangle that holds both.
+pub fn Rect.union(self, other: Rect) -> Rect {
+  Rect {
+    left: min(@left, other.left),
+    top: min(@top, other.top),
+    right: max(@right, other.right),
+    bottom: max(@bottom, other.bottom),
+  }
+}
+
+pub fn Rect.inset(self, x: F64, y: F64) -> Rect {
+  Rect { left: @left + x, top: @top + y, right: @right - x, bottom: @bottom - y }
+}
+
+// A point that's inside is its own nearest.
+pub fn Rect.nearest(self, point: Point) -> Point {
+  Point { x: max(@left, min(point.x, @right)), y: max(@top, min(point.y, @bottom)) }
+}
+
 pub fn number(value: F64, places: u8 = 2) -> Text {
   value.to_fixed(places).without_trailing_zeros()
 }
@@ -47,10 +75,19 @@ pub fn Placement.locate(self, x: F64, y: F64) -> Point {
   }
 }
 
-// The length of a side, in pixels.
-pub fn Placement.scale(self) -> F64 {
-  (@bottom_right.x - @bottom_left.x).hypot(@bottom_right.y - @bottom_left.y)
+// Where the part of the sheet is that reaches this far each way from (x, y), measured in sheets.
+pub fn Placement.around(self, x: F64, y: F64, x_reach: F64, y_reach: F64) -> Rect {
+  (first, last) = (@locate(x - x_reach, y - y_reach), @locate(x + x_reach, y + y_reach))
+  Rect {
+    left: min(first.x, last.x),
+    top: min(first.y, last.y),
+    right: max(first.x, last.x),
+    bottom: max(first.y, last.y),
+  }
 }
+
+// The length of a side, in pixels.
+pub fn Placement.scale(self) -> F64 { @bottom_left.distance_to(@bottom_right) }
 
 // What's on a sheet is drawn in a square of this size, with y downward.
 pub const art_size = 100.0

@@ -1,14 +1,16 @@
 // Lays out the whole SVG: a title, the sheets beside the unrolled view, and the outcome below.
 import markup
+import /src/paper { Paper }
 import /src/report
 import /src/scene { Scene }
 import /src/surface { surfaces_of }
 import /src/unroll { Tile, tiles_of }
 import /src/walk { Leg, Walk, most_drawn_crossings }
-import ./geometry { Extent, Panel, number }
+import ./badges
+import ./geometry { Extent, Panel, Placement, number }
 import ./sheets
 import ./timeline { Timeline }
-import ./trail
+import ./trail { Layout }
 import ./unrolled
 
 const style: Html = embed "style.html"
@@ -92,7 +94,9 @@ fn sheets_view(scene: Scene, legs: [Leg], panel: Panel, timeline: Timeline) -> H
   var view = frame(panel, "The sheets")
   for sheet, placement in placements { view.add(sheets.labeled(scene.paper, sheet, placement)) }
   view.add(trail.ghost(scene.ant, placements[scene.ant.sheet]))
-  view.add(trail.draw(legs, legs.map(leg => placements[leg.start.sheet]), :apart, timeline))
+  view.add(
+    walk_on(scene.paper, legs, legs.map(leg => placements[leg.start.sheet]), :apart, timeline)
+  )
   view
 }
 
@@ -110,8 +114,20 @@ fn unrolled_view(
     if leg.start.sheet == scene.ant.sheet { view.add(trail.ghost(scene.ant, placements[index])) }
   }
 
-  view.add(trail.draw(legs, placements, :joined, timeline))
+  view.add(walk_on(scene.paper, legs, placements, :joined, timeline))
   view
+}
+
+// The numbers come last, so that the ant and its ring don't hide them.
+fn walk_on(
+  paper: Paper,
+  legs: [Leg],
+  placements: [Placement],
+  layout: Layout,
+  timeline: Timeline,
+) -> Html {
+  numbers = badges.draw(paper, legs, placements, layout, timeline)
+  "{trail.draw(legs, placements, layout, timeline)}{numbers}"
 }
 
 // During each leg, says how the ant got there. `last` is shown while it rests.

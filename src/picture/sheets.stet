@@ -3,7 +3,7 @@ import markup
 import /src/paper { Edge, Paper, Seam }
 import /src/scene { Scene }
 import /src/square { Side }
-import ./geometry { Extent, Panel, Placement, number }
+import ./geometry { Extent, Panel, Placement, Rect, art_size, number }
 
 // Each sheet has this margin for its edges' labels, measured in sheets.
 const margin = 0.19
@@ -111,6 +111,20 @@ fn arrow_path(arrowheads: Int, is_forward: Bool) -> Text {
   heads.join("")
 }
 
+// A rectangle around each arrow that `arrow_path` draws on this copy of the sheet.
+pub fn arrow_bounds(paper: Paper, sheet: Size, placement: Placement) -> List<Rect> {
+  Side.all.filter_map(side => {
+    seam = try paper.seam_at(Edge { sheet, side })
+    (along, across) = (F64(5 * look_of(seam).arrowheads + 1) / art_size, 5.0 / art_size)
+    edge = if side.is_far { 1.0 } else { 0.0 }
+    if side.is_vertical {
+      placement.around(edge, 0.5, across, along)
+    } else {
+      placement.around(0.5, edge, along, across)
+    }
+  })
+}
+
 // A seam's two arrows lie on each other when it's glued. The earlier edge's points right or up.
 fn points_forward(edge: Edge, seam: Seam) -> Bool {
   edge.comes_before(seam.other) or not seam.reverses(edge.side)
@@ -130,6 +144,9 @@ pub fn labeled(paper: Paper, sheet: Size, placement: Placement) -> Html {
   labels = Side.all.map(side => edge_label(paper, Edge { sheet, side }))
   "{copy_of(sheet, placement, false)}<g class='label' transform='{placement.transform()}'>{labels}</g>\n"
 }
+
+// The sheet, and the blank strip between its edges and their labels.
+pub fn within_labels(placement: Placement) -> Rect { placement.around(0.5, 0.5, 0.56, 0.56) }
 
 fn edge_label(paper: Paper, edge: Edge) -> Html {
   words: Text = match paper.seam_at(edge) {

@@ -9,9 +9,6 @@ import ./timeline { Timeline }
 // On a sheet with fewer pixels than this, the ant is drawn larger than life, so that it shows.
 const smallest_true_scale = 80.0
 
-const smallest_numbered_scale = 45.0
-const most_numbered_crossings = 24
-
 // No part of the ant is further than this from its middle, in the units of a sheet's art.
 const ant_radius = 22.0
 
@@ -29,7 +26,7 @@ pub fn draw(legs: [Leg], placements: [Placement], layout: Layout, timeline: Time
   }
 
   last = legs.size - 1
-  "{lines}{badges(legs, placements, layout, timeline)}{ants}{resting_ant(legs[last], placements[last], timeline)}"
+  "{lines}{ants}{resting_ant(legs[last], placements[last], timeline)}"
 }
 
 // A faint ant that stays where the walk began, to compare the walking one with.
@@ -37,11 +34,11 @@ pub fn ghost(home: Ant, placement: Placement) -> Html {
   "<g class='ghost' transform='{placement.transform()}'>{standing_ant(home, 1.0)}</g>\n"
 }
 
-fn handedness(ant: Ant) -> Literal {
+pub fn handedness(ant: Ant) -> Literal {
   if ant.is_mirrored { "mirrored" } else { "unmirrored" }
 }
 
-fn on_page(ant: Ant, placement: Placement) -> Point {
+pub fn on_page(ant: Ant, placement: Placement) -> Point {
   placement.locate(ant.x.at.to_float(), ant.y.at.to_float())
 }
 
@@ -72,29 +69,6 @@ fn line(leg: Leg, placement: Placement, timeline: Timeline, index: Size) -> Html
     <polyline class='route {class}' points='{points}'/>
     <polyline class='trail {class}' points='{points}'>{timeline.grow(first, last, start, end)}</polyline>
 
-    """
-}
-
-// Numbers each crossing where the ant leaves and where it reappears, unless that would bury the
-// sheets in numbers.
-fn badges(legs: [Leg], placements: [Placement], layout: Layout, timeline: Timeline) -> List<Html> {
-  crossings = legs.size - 1
-  if placements[0].scale() < smallest_numbered_scale or crossings > most_numbered_crossings {
-    return []
-  }
-
-  List.filled_by(crossings, index => {
-    next = index + 1
-    var marks = badge(next, legs[next].start, placements[next])
-    if layout is :apart { marks.add(badge(next, legs[index].end, placements[index])) }
-    "<g>{timeline.show_after(timeline.leg_starts[next])}{marks}</g>\n"
-  })
-}
-
-fn badge(count: Int, ant: Ant, placement: Placement) -> Html {
-  """
-    <g class="badge {handedness(ant)}" transform="translate({on_page(ant, placement).text()})">
-    <circle r="8"/><text y="3.6">{count}</text></g>
     """
 }
 
