@@ -250,3 +250,80 @@ test "a long walk's picture doesn't overwrite its description either" with scena
     expect read_file("long.txt") == input
   })
 }
+
+fn check_story_with_picture(description: Str, story: Str) {
+  with_tool(() => {
+    write_file("paper.txt", description)
+    expect run_command("paper.txt -o paper.svg") == CommandResult { stdout: story }
+    expect read_file("paper.svg") is some(svg) and not svg.contains(goes_on)
+  })
+}
+
+const band_example: Str = embed "../examples/band.txt"
+
+test "the story of examples/band.txt" with scenarios {
+  story = """
+    The paper is a one-sided band (Möbius strip).
+    It is one-sided, with 1 rim and Euler characteristic 0 (2 vertices - 3 edges + 1 face).
+
+    The ant starts on A at (1/3, 1/2), with slope 0/1.
+    1. It leaves A.right at 1/2 and reappears on A.left at 1/2, with slope 0/1, now mirrored.
+       It passes its starting point, but mirrored, so the path hasn't closed yet.
+    2. It leaves A.right at 1/2 and reappears on A.left at 1/2, with slope 0/1, no longer mirrored.
+
+    The path closes: position, heading and handedness all repeat.
+    It crossed 2 seams, 2 with a twist. That's even, so it isn't mirrored.
+
+    """
+  check_story_with_picture(band_example, story)
+}
+
+const cube_example: Str = embed "../examples/cube.txt"
+
+test "the story of examples/cube.txt" with scenarios {
+  story = """
+    The paper is a sphere.
+    It is two-sided, with no rim and Euler characteristic 2 (8 vertices - 12 edges + 6 faces).
+
+    The ant starts on front at (1/4, 3/4), with slope 1/1.
+    1. It leaves front.top at 1/2 and reappears on lid.bottom at 1/2, with slope 1/1.
+    2. It leaves lid.right at 1/2 and reappears on east.top at 1/2, with slope -1/1.
+    3. It leaves east.right at 1/2 and reappears on back.left at 1/2, with slope -1/1.
+    4. It leaves back.bottom at 1/2 and reappears on base.bottom at 1/2, with slope 1/-1.
+    5. It leaves base.left at 1/2 and reappears on west.bottom at 1/2, with slope 1/1.
+    6. It leaves west.right at 1/2 and reappears on front.left at 1/2, with slope 1/1.
+
+    The path closes: position, heading and handedness all repeat.
+    It crossed 6 seams, 0 with a twist. That's even, so it isn't mirrored.
+
+    """
+  check_story_with_picture(cube_example, story)
+}
+
+test "the story of a walk with four crossings on one point" with scenarios {
+  description = """
+    sheets A
+    glue A.bottom A.right
+    glue A.left A.top twist
+    ant A at 1/3 1/6 slope 1/-1
+
+    """
+  story = """
+    The paper is a projective plane.
+    It is one-sided, with no rim and Euler characteristic 1 (2 vertices - 2 edges + 1 face).
+
+    The ant starts on A at (1/3, 1/6), with slope 1/-1.
+    1. It leaves A.left at 1/2 and reappears on A.top at 1/2, with slope -1/1, now mirrored.
+    2. It leaves A.right at 1/2 and reappears on A.bottom at 1/2, with slope 1/1, still mirrored.
+    3. It leaves A.right at 1/2 and reappears on A.bottom at 1/2, with slope 1/-1, still mirrored.
+       It passes its starting point, but mirrored, so the path hasn't closed yet.
+    4. It leaves A.left at 1/2 and reappears on A.top at 1/2, with slope -1/1, no longer mirrored.
+    5. It leaves A.right at 1/2 and reappears on A.bottom at 1/2, with slope 1/1.
+    6. It leaves A.right at 1/2 and reappears on A.bottom at 1/2, with slope 1/-1.
+
+    The path closes: position, heading and handedness all repeat.
+    It crossed 6 seams, 2 with a twist. That's even, so it isn't mirrored.
+
+    """
+  check_story_with_picture(description, story)
+}
