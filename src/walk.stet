@@ -259,7 +259,6 @@ pub fn Walk.first_legs(edit self, paper: Paper) -> List<Leg> {
 
   var legs = List<Leg>()
   while @crossings <= most_drawn_crossings and @next_leg(paper) is some(leg) {
-    invariant legs.size <= most_drawn_crossings + 1
     invariant @home == old @home and begin_walk(legs, paper, @home)
     invariant legs.size == @crossings + if @ending is none { 0 } else { 1 }
     invariant if legs.size > 0 and @ending is none { legs[legs.size - 1].leads_to(@ant) }

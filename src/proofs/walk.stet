@@ -49,7 +49,6 @@ proof fn same_arrival_has_same_exit(first: Leg, second: Leg, next: Ant, paper: P
   if first.outcome is :crosses(one) and second.outcome is :crosses(two) {
     prove one.seam.other == two.seam.other
     back = Seam { ..one.seam, other: Edge { sheet: first.end.sheet, side: one.side } }
-    prove paper.seam_at(one.seam.other) == back
     prove one.side == two.side and first.end.sheet == second.end.sheet and one.seam == two.seam
     crossing_can_be_undone(first.end, one.side, one.seam, back)
     crossing_can_be_undone(second.end, one.side, one.seam, back)
