@@ -75,7 +75,8 @@ Proved, for every paper and every ant:
   tested.
 - **The list of legs** that the picture is drawn from is the beginning of the walk, in order and with
   none left out. It reaches the ending if the walk has at most 500 crossings, and otherwise stops at
-  the edge after the 500th. A picture that stops short never asks for the verdict or the tally.
+  the edge after the 500th. There's only one such beginning, so it's the story's. No verdict or
+  tally is written for a picture that stops short.
 - **Unrolling.** In exact fractions, the whole trail lies on one straight line, with no jump or bend.
 - **Seams' looks.** On a paper of up to 24 seams, two glued edges are given the same color and number
   of arrowheads exactly when they're glued to each other. That they're drawn so is only tested.
