@@ -15,6 +15,10 @@ None.
    short exactly when the walk has more than 500 crossings.
 9. A picture that stops short says so, and never shows an ending.
 10. On a paper of up to 24 seams, two glued edges look alike exactly when they're glued to each other.
+11. A survey has each of its slopes exactly once, and that slope's row and mark agree with the story
+    that it would get alone.
+12. Every length is exact, and no closed path in the survey is shorter than the one that's called
+    shortest.
 
 ## Other rules
 - A slope is a whole number or rise/run.
@@ -24,6 +28,7 @@ None.
 - Sheets that aren't all connected are allowed. Each piece is named, and the picture's title is the
   piece that the ant is on.
 - A description is refused if the start's two denominators, times the rise or the run, pass 2^63 - 1.
+  A survey is refused if that's so of any of its slopes, or of the unused one on the ant's line.
 - A sheet's name is one word, with no dot, `#` or control character. Capitals matter. A very wide
   one may spill over its sheet.
 - `-o` refuses a file in which any line begins with the word `sheets`, `glue` or `ant`, and a file
@@ -37,3 +42,5 @@ None.
 - Seams get their looks in the order of their `glue` lines: 8 colors with one arrowhead, then with
   two, then with three.
 - A viewer that doesn't animate shows all of the walk that's drawn.
+- A survey's row names its slope as the ant sets out, whichever way the seams turn it later.
+- The map shows the starting point as a dot, since the ant has no one heading there.
