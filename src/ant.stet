@@ -65,6 +65,12 @@ fn expanded(share: Fraction, factor: Int) -> Fraction? {
 
 pub fn Ant.heading(self) -> Heading { Heading { rise: @y.pace, run: @x.pace } }
 
+pub fn Ant.steps_per_heading(self) -> i128 {
+  claim result == @x.resolution()
+
+  i128(@x.at.denominator) * max(@x.pace.abs(), 1)
+}
+
 // The axis that runs along a side, and the one that crosses it.
 pub fn Ant.along(self, side: Side) -> Axis {
   if side.is_vertical { @y } else { @x }

@@ -16,6 +16,13 @@ pub type Ending = closed | corner(Corner) | free_edge(Side)
 // The ant leaves by `side`, and reappears as `arrival`.
 pub data Crossing { side: Side, seam: Seam, arrival: Ant }
 
+// Each step changes one of the ant's numerators by 1, or both.
+pub fn Leg.steps(self) -> Int {
+  across = @end.x.at.numerator - @start.x.at.numerator
+  up = @end.y.at.numerator - @start.y.at.numerator
+  max(across.abs(), up.abs())
+}
+
 spec fn is_only_on(ant: Ant, side: Side) -> Bool {
   ant.is_on(side) and ant.along(side).at.is_inside()
 }
