@@ -12,6 +12,10 @@ import ./square { Side }
 // `rows` has the sheets of each `sheets` line, which are drawn side by side.
 pub data Scene { paper: Paper, rows: List<List<Size>>, ant: Ant }
 
+// A scene for a survey, whose ant has a place but no slope yet.
+pub data Setup { paper: Paper, rows: List<List<Size>>, start: Start }
+pub data Start { sheet: Size, x: Fraction, y: Fraction }
+
 pub data SceneError { line_number: Int? = none, message: Text }
 
 pub fn SceneError.explanation(self) -> Text {
@@ -28,6 +32,30 @@ spec fn are_in_range(sheets: SheetNumbers) -> Bool {
 pub fn parse(text: Str) -> Scene {
   claim if succeeds { result.ant.is_inside() and not result.ant.is_mirrored }
   claim if succeeds { result.ant.sheet < result.paper.names.size }
+  claim never panics
+
+  Draft { paper, rows, sheets, ant_line } = read_paper(text)
+  Scene { paper, rows, ant: ant_line.ant(sheets) }
+}
+
+// The ant's line may leave out its slope. One that's given has to be right, though it isn't used.
+pub fn parse_setup(text: Str) -> Setup {
+  claim if succeeds { result.start.x.is_inside() and result.start.y.is_inside() }
+  claim if succeeds { result.start.sheet < result.paper.names.size }
+  claim never panics
+
+  Draft { paper, rows, sheets, ant_line } = read_paper(text)
+  Setup { paper, rows, start: ant_line.start(sheets) }
+}
+
+// A description, of which all but the ant's line has been read.
+data Draft { paper: Paper, rows: List<List<Size>>, sheets: SheetNumbers, ant_line: Line }
+
+fn read_paper(text: Str) -> Draft {
+  claim if succeeds {
+    are_in_range(result.sheets) and result.paper.names.size == result.sheets.size
+  }
+
   claim never panics
 
   lines = lines_of(text)
@@ -48,7 +76,7 @@ pub fn parse(text: Str) -> Scene {
   ant_lines = lines.filter(line => line.words[0] == "ant")
   if ant_lines.get(1) is some(second) { fail second.error("there can only be one ant") }
   ant_line = ant_lines.first() else fail SceneError { message: "there's no ant. {ant_hint}" }
-  Scene { paper, rows, ant: ant_line.ant(sheets) }
+  Draft { paper, rows, sheets, ant_line }
 }
 
 const ant_hint = "Write a line like: ant A at 1/2 1/3 slope 2"
@@ -126,6 +154,12 @@ fn Line.ant(self, sheets: SheetNumbers) -> Ant {
   [_, name, "at", x, y, "slope", slope] = @words else fail @error("can't read the ant. {ant_hint}")
   Ant.place(@sheet(name, sheets), @coordinate(x), @coordinate(y), @heading(slope))
     else fail @error("these numbers are too large to follow exactly. Use a simpler place or slope")
+}
+
+fn Line.start(self, sheets: SheetNumbers) -> Start {
+  [_, name, "at", x, y, ..] = @words else fail @error("can't read the ant. {ant_hint}")
+  if @words.size > 5 { _ = @ant(sheets) }
+  Start { sheet: @sheet(name, sheets), x: @coordinate(x), y: @coordinate(y) }
 }
 
 fn Line.sheet(self, name: Str, sheets: SheetNumbers) -> Size {

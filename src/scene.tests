@@ -70,3 +70,34 @@ test "a damaged description is read or refused, and never panics" (position: u16
   at = Int(position) % text.size
   _ = parse("{text[..at]}{piece}{text[at + 1..]}") catch _ { return }
 }
+
+test "a survey's start is read as it's written, whatever slope comes after it" {
+  setup = parse_setup("sheets A B\nant B at 2/6 1/2 {each("", "slope 0", "slope -7/9")}")
+  expect setup.paper.names == ["A", "B"] and setup.rows == [[0, 1]]
+  expect setup.start == Start {
+    sheet: 1,
+    x: Fraction { numerator: 2, denominator: 6 },
+    y: Fraction { numerator: 1, denominator: 2 },
+  }
+}
+
+test "only a survey may leave out the slope" {
+  expect complaint("ant A at 1/3 1/2").starts_with("2: can't read the ant")
+}
+
+fn survey_complaint(lines: Str) -> Text {
+  _ = parse_setup("sheets A\n{lines}") catch e { return "{e.line_number else 0}: {e.message}" }
+  "accepted"
+}
+
+test "a survey has the same complaints about a slope that's given" {
+  ending = each("slope", "2", "slop 2", "slope 1 2", "slope 0/0", "slope up", "slope 1/{1 << 62}")
+  line = "ant A at 1/2 1/2 {ending}"
+  expect survey_complaint(line) == complaint(line) and survey_complaint(line) != "accepted"
+}
+
+test "and about a start that has no slope after it" {
+  line = each("ant B at 1/2 1/2", "ant A on 1/2 1/2", "ant A at 1 1/2", "ant A at 1/2 0", "ant A")
+  expect survey_complaint(line) == complaint("{line} slope 1")
+    and survey_complaint(line) != "accepted"
+}
