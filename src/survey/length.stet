@@ -89,6 +89,29 @@ pub fn Length.is_shorter_than(self, other: Length) -> Bool {
   @scaled_square(other).compare(other.scaled_square(self)) < 0
 }
 
+pub proof fn shorter_is_transitive(first: Length, second: Length, third: Length) {
+  require first.is_below(second), second.is_below(third)
+  claim first.is_below(third)
+
+  fractions_are_ordered(
+    first.numerator * first.numerator * first.radicand,
+    first.denominator * first.denominator,
+    second.numerator * second.numerator * second.radicand,
+    second.denominator * second.denominator,
+    third.numerator * third.numerator * third.radicand,
+    third.denominator * third.denominator,
+  )
+}
+
+// If a/b < c/d < e/f, then a/b < e/f.
+proof fn fractions_are_ordered(a: Int, b: Int, c: Int, d: Int, e: Int, f: Int) {
+  require b > 0, d > 0, f > 0, a * d < c * b, c * f < e * d
+  claim a * f < e * b
+
+  prove a * d * f < c * b * f
+  prove c * f * b < e * d * b
+}
+
 pub Length is Shown {
   fn text(self) -> Text {
     match (@numerator, @denominator, @radicand) {

@@ -14,7 +14,7 @@ fn is_in_first_half(slope: Heading) -> Bool {
 }
 
 // Within one half of the turn, the later slope is to the left of the earlier one.
-fn comes_before(first: Heading, second: Heading) -> Bool {
+pub fn comes_before(first: Heading, second: Heading) -> Bool {
   if is_in_first_half(first) != is_in_first_half(second) { return is_in_first_half(first) }
   i128(first.run) * second.rise > i128(first.rise) * second.run
 }
