@@ -10,11 +10,7 @@ import ./walk { Crossing, Ending, Walk }
 // Passes on each line as soon as the ant gets that far.
 pub fn tell(scene: Scene, say: fn(Str) fails io.Error) {
   paper = scene.paper
-  for surface in surfaces_of(paper) {
-    say("{surface_title(paper, surface)}.")
-    say(surface_facts(surface))
-  }
-
+  tell_surfaces(paper, say)
   say("")
   say(start_sentence(paper, scene.ant))
 
@@ -31,6 +27,13 @@ pub fn tell(scene: Scene, say: fn(Str) fails io.Error) {
   }
 
   say(tally_sentence(walk))
+}
+
+pub fn tell_surfaces(paper: Paper, say: fn(Str) fails io.Error) {
+  for surface in surfaces_of(paper) {
+    say("{surface_title(paper, surface)}.")
+    say(surface_facts(surface))
+  }
 }
 
 pub fn surface_title(paper: Paper, surface: Surface) -> Text {
@@ -83,10 +86,13 @@ pub fn ending_sentence(paper: Paper, ant: Ant, ending: Ending) -> Text {
 }
 
 fn corner_sentence(paper: Paper, sheet: Size, corner: Corner) -> Text {
-  name = "{corner.horizontal_side.name} {corner.vertical_side.name}"
   degrees = 90 * corners_meeting_at(paper, sheet, corner)
-  "The ant stops at the {name} corner of {paper.names[sheet]}, where {degrees}° of paper meet:"
+  "The ant stops at {corner_name(paper, sheet, corner)}, where {degrees}° of paper meet:"
     + " it has hit two edges at once, so there's no single seam to cross."
+}
+
+pub fn corner_name(paper: Paper, sheet: Size, corner: Corner) -> Text {
+  "the {corner.horizontal_side.name} {corner.vertical_side.name} corner of {paper.names[sheet]}"
 }
 
 pub fn tally_sentence(walk: Walk) -> Text {
@@ -103,6 +109,6 @@ pub fn tally_sentence(walk: Walk) -> Text {
 
 fn slope(ant: Ant) -> Text { "slope {ant.heading().rise}/{ant.heading().run}" }
 
-fn place_on_edge(paper: Paper, ant: Ant, side: Side) -> Text {
+pub fn place_on_edge(paper: Paper, ant: Ant, side: Side) -> Text {
   "{paper.edge_name(Edge { sheet: ant.sheet, side })} at {ant.along(side).at}"
 }

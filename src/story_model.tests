@@ -6,7 +6,7 @@ import ./samples { AntPlan }
 import ./surface { Surface }
 import ./surface_model { model_degrees, model_surface }
 
-fn counted(count: Int, one: Str, many: Str) -> Text {
+pub fn counted(count: Int, one: Str, many: Str) -> Text {
   "{count} {if count == 1 { one } else { many }}"
 }
 
@@ -62,7 +62,7 @@ pub fn walk_story(paper: Paper, plan: AntPlan) -> WalkStory {
   WalkStory { ending, tally: tally_line(legs.size - 1, twists), legs }
 }
 
-fn on_edge(paper: Paper, ant: Sighting) -> Text {
+pub fn on_edge(paper: Paper, ant: Sighting) -> Text {
   place: Text = match ("{ant.x}"[..], "{ant.y}"[..]) {
     ("0", y) => "left at {y}"
     ("1", y) => "right at {y}"
