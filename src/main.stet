@@ -5,6 +5,9 @@ import system
 import ./picture/page
 import ./report
 import ./scene { SceneError }
+import ./survey/listing
+import ./survey/slopes { Reach }
+import ./survey/survey { Survey, TooLarge }
 import ./walk { most_drawn_crossings }
 
 // Follows an ant straight across glued square sheets. A description looks like this:
@@ -16,9 +19,12 @@ import ./walk { most_drawn_crossings }
 data Options {
   description: cli.FileOrDash,  // a file, or - for standard input
   out: cli.File?,               // where to write the animated SVG
+  survey: Reach?,               // try every slope whose rise and run are from -N to N
 }
 
-Options is cli.Cli { description as "DESCRIPTION", out as "-o --out FILE" }
+Options is cli.Cli {
+  description as "DESCRIPTION", out as "-o --out FILE", survey as "--survey N"
+}
 
 type WouldOverwrite {}
 
@@ -39,11 +45,15 @@ fn holds_description(path: Path) -> Bool {
 fn run(options: Options) {
   text = io.reader_or_stdin(options.description.path()).read_all().into_text()
     else fail SceneError { message: "the description isn't UTF-8 text" }
+  out = options.out?.path()
+  if options.survey is some(reach) { run_survey(text, reach) } else { run_walk(text, out) }
+}
+
+fn run_walk(text: Str, out: Path?) {
   described = scene.parse(text)
 
   // The picture comes first, since `| head` can end the program partway through the story.
-  if options.out is some(out) {
-    picture = out.path()
+  if out is some(picture) {
     if holds_description(picture) { fail WouldOverwrite {} }
     drawing = page.draw(described)
     io.save_or_print(picture, add => add(drawing.svg))
@@ -59,6 +69,11 @@ fn run(options: Options) {
   io.with_stdout(add => report.tell(described, line => add("{line}\n")))
 }
 
+fn run_survey(text: Str, reach: Reach) {
+  survey = Survey.new(scene.parse_setup(text), reach)
+  io.with_stdout(add => listing.tell(survey, line => add("{line}\n")))
+}
+
 // A file is only ever written after it was seen not to hold a description.
 claim never uses files except [files.read, io.save_or_print]
 
@@ -66,11 +81,35 @@ claim before io.save_or_print(out, _) {
   scene.parse returned _ and any holds_description(path) returned false { identical(out, path) }
 }
 
+// Whatever is wrong with a survey's number, the message gives the range.
+fn report_usage(error: cli.Error) -> u8 {
+  is_about_reach = match error.reason {
+    :two_dashes => false
+
+    // In `ant --survey FILE`, the description was taken for the number.
+    :too_few => word_after("--survey") is some(word) and word.to_int() is not some(1..=50)
+    else => "{error.name}" == "--survey"
+  }
+
+  if not is_about_reach { return cli.report(error) }
+  cli.report(cli.invalid("ant", "--survey takes a whole number from 1 to 50"))
+}
+
+fn word_after(option: Str) -> Text? {
+  words = Env.args().map(word => "{word}")
+  position = try words.find_last_where(word => word == option)
+  words.get(position + 1)
+}
+
 fn main() -> u8 {
-  options = cli.read<Options>("ant") catch e { return cli.report(e) }
+  options = cli.read<Options>("ant") catch e { return report_usage(e) }
   run(options) catch e {
     return match e {
       SceneError(mistake) => io.report(1, "ant: {system.unquoted_line(mistake.explanation())}")
+      TooLarge(_) => io.report(
+        1,
+        "ant: these numbers are too large to follow exactly. Use a simpler place or a smaller survey",
+      )
       WouldOverwrite(_) => io.report(2, "ant: the picture would overwrite a description")
       io.Error(reason) => io.report(2, "ant: {reason}")
     }
