@@ -17,9 +17,9 @@ const style: Html = embed "style.html"
 const ant_art: Html = embed "ant.html"
 const legend: Html = embed "legend.html"
 
-const page_width = 1200.0
-const margin = 24.0
-const panels_top = 126.0
+pub const page_width = 1200.0
+pub const margin = 24.0
+pub const panels_top = 126.0
 const shortest_panel = 120.0
 const tallest_panel = 520.0
 
@@ -34,10 +34,6 @@ pub fn draw(scene: Scene) -> Drawing {
   }
 
   paper = scene.paper
-  surface = surfaces_of(paper).first_where(piece => piece.sheets.has(scene.ant.sheet))
-    else panic("every sheet is in a piece")
-  title = report.surface_title(paper, surface)
-
   var walk = Walk.new(scene.ant)
   legs = walk.first_legs(paper)
   (verdict, last_caption): (Text, Text) = match walk.ending {
@@ -48,27 +44,37 @@ pub fn draw(scene: Scene) -> Drawing {
   tiles = tiles_of(legs)
   timeline = Timeline.new(legs)
 
-  (left, right) = panels(sheets.extent(scene), unrolled.extent(tiles))
+  (left, right) = panels(sheets.extent(scene.rows), unrolled.extent(tiles))
   below = left.top + left.height
-  height = number(below + 156.0)
-
-  page: Html = """
-    <svg xmlns="http://www.w3.org/2000/svg" viewBox="0 0 {page_width} {height}">
-    <title>{title}</title>
-    {style}<defs>
-    {ant_art}{List.filled_by(paper.names.size, sheet => sheets.definition(paper, sheet))}</defs>
-    <rect class="page" width="{page_width}" height="{height}"/>
-    {text_line(title, "title", 46.0, 28.0)}
-    {text_line(report.surface_facts(surface), "quiet", 74.0, 16.0)}
+  body: Html = """
     <g id="sheets">{sheets_view(scene, legs, left, timeline)}</g>
     <g id="unrolled">{unrolled_view(scene, legs, tiles, right, timeline)}</g>
     <g transform="translate({margin} {number(below + 40.0)})">{legend}</g>
     {text_line(verdict, "title", below + 92.0, 18.0)}
     <g id="captions">{captions(scene, legs, last_caption, timeline, below + 118.0)}</g>
+    """
+  svg = titled(paper, scene.ant.sheet, ant_art, body, below + 156.0)
+  Drawing { svg, stops_short: walk.ending is none }
+}
+
+// A whole SVG, whose title names the piece that this sheet is in. The body may refer to the art.
+pub fn titled(paper: Paper, sheet: Size, art: Html, body: Html, height: F64) -> Text {
+  surface = surfaces_of(paper).first_where(piece => piece.sheets.has(sheet))
+    else panic("every sheet is in a piece")
+  title = report.surface_title(paper, surface)
+  page: Html = """
+    <svg xmlns="http://www.w3.org/2000/svg" viewBox="0 0 {page_width} {number(height)}">
+    <title>{title}</title>
+    {style}<defs>
+    {art}{List.filled_by(paper.names.size, each => sheets.definition(paper, each))}</defs>
+    <rect class="page" width="{page_width}" height="{number(height)}"/>
+    {text_line(title, "title", 46.0, 28.0)}
+    {text_line(report.surface_facts(surface), "quiet", 74.0, 16.0)}
+    {body}
     </svg>
 
     """
-  Drawing { svg: page.xml(), stops_short: walk.ending is none }
+  page.xml()
 }
 
 // Divides the page between the two views, and makes them as tall as either needs.
@@ -90,7 +96,7 @@ fn panels(left: Extent, right: Extent) -> (Panel, Panel) {
 }
 
 fn sheets_view(scene: Scene, legs: [Leg], panel: Panel, timeline: Timeline) -> Html {
-  placements = sheets.placements(scene, panel)
+  placements = sheets.placements(scene.rows, panel)
   var view = frame(panel, "The sheets")
   for sheet, placement in placements { view.add(sheets.labeled(scene.paper, sheet, placement)) }
   view.add(trail.ghost(scene.ant, placements[scene.ant.sheet]))
@@ -152,13 +158,13 @@ fn captions(scene: Scene, legs: [Leg], last: Str, timeline: Timeline, y: F64) ->
 }
 
 // A line at the left margin, which shrinks if it's too long for the page.
-fn text_line(words: Str, class: Str, y: F64, size: F64) -> Html {
+pub fn text_line(words: Str, class: Str, y: F64, size: F64) -> Html {
   fitting_size = 1.9 * (page_width - 2.0 * margin) / F64(words.char_count())
   font_size = number(min(size, fitting_size))
   "<text class='{class}' x='{margin}' y='{number(y)}' font-size='{font_size}'>{words}</text>"
 }
 
-fn frame(panel: Panel, heading: Str) -> Html {
+pub fn frame(panel: Panel, heading: Str) -> Html {
   """
     <g transform="translate({number(panel.left)} {number(panel.top - 34.0)})">
     <rect class="panel" rx="10" width="{number(panel.width)}" height="{number(panel.height + 42.0)}"/>

@@ -1,7 +1,6 @@
 // Draws the sheets and their seams, in the rows that the teacher wrote them in.
 import markup
 import /src/paper { Edge, Paper, Seam }
-import /src/scene { Scene }
 import /src/square { Side }
 import ./geometry { Extent, Panel, Placement, Rect, art_size, number }
 
@@ -9,17 +8,17 @@ import ./geometry { Extent, Panel, Placement, Rect, art_size, number }
 const margin = 0.19
 const pitch = 1.0 + 2.0 * margin
 
-pub fn extent(scene: Scene) -> Extent {
-  columns = scene.rows.map(row => row.size).max() else panic("the ant is on a sheet")
-  height = pitch * F64(scene.rows.size)
+pub fn extent(rows: [List<Size>]) -> Extent {
+  columns = rows.map(row => row.size).max() else panic("the ant is on a sheet")
+  height = pitch * F64(rows.size)
   Extent { left: 0.0, bottom: -height, width: pitch * F64(columns), height }
 }
 
 // One for each sheet, since sheets are numbered along the rows.
-pub fn placements(scene: Scene, panel: Panel) -> List<Placement> {
-  whole = extent(scene)
+pub fn placements(rows: [List<Size>], panel: Panel) -> List<Placement> {
+  whole = extent(rows)
   var placed = List<Placement>()
-  for row, sheets in scene.rows {
+  for row, sheets in rows {
     for column in 0..sheets.size {
       (left, bottom) = (margin + pitch * F64(column), margin - pitch * F64(row + 1))
       placed.push(Placement.by((x, y) => panel.locate(whole, left + x, bottom + y)))
