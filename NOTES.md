@@ -43,4 +43,4 @@ None.
   two, then with three.
 - A viewer that doesn't animate shows all of the walk that's drawn.
 - A survey's row names its slope as the ant sets out, whichever way the seams turn it later.
-- The map shows the starting point as a dot, since the ant has no one heading there.
+- The map shows the starting point as a cross, since the ant has no one heading there.

@@ -2,6 +2,7 @@
 import cli
 import io
 import system
+import ./picture/map
 import ./picture/page
 import ./report
 import ./scene { SceneError }
@@ -18,7 +19,7 @@ import ./walk { most_drawn_crossings }
 //     ant A at 1/2 1/3 slope 1/9
 data Options {
   description: cli.FileOrDash,  // a file, or - for standard input
-  out: cli.File?,               // where to write the animated SVG
+  out: cli.File?,               // where to write the animated SVG, or a survey's map
   survey: Reach?,               // try every slope whose rise and run are from -N to N
 }
 
@@ -46,7 +47,7 @@ fn run(options: Options) {
   text = io.reader_or_stdin(options.description.path()).read_all().into_text()
     else fail SceneError { message: "the description isn't UTF-8 text" }
   out = options.out?.path()
-  if options.survey is some(reach) { run_survey(text, reach) } else { run_walk(text, out) }
+  if options.survey is some(reach) { run_survey(text, reach, out) } else { run_walk(text, out) }
 }
 
 fn run_walk(text: Str, out: Path?) {
@@ -69,8 +70,15 @@ fn run_walk(text: Str, out: Path?) {
   io.with_stdout(add => report.tell(described, line => add("{line}\n")))
 }
 
-fn run_survey(text: Str, reach: Reach) {
+fn run_survey(text: Str, reach: Reach, out: Path?) {
   survey = Survey.new(scene.parse_setup(text), reach)
+  if out is some(picture) {
+    if holds_description(picture) { fail WouldOverwrite {} }
+    svg = map.draw(survey)
+    io.save_or_print(picture, add => add(svg))
+    if io.is_same_file(picture, "/dev/stdout") { return }
+  }
+
   io.with_stdout(add => listing.tell(survey, line => add("{line}\n")))
 }
 
@@ -78,7 +86,8 @@ fn run_survey(text: Str, reach: Reach) {
 claim never uses files except [files.read, io.save_or_print]
 
 claim before io.save_or_print(out, _) {
-  scene.parse returned _ and any holds_description(path) returned false { identical(out, path) }
+  (scene.parse returned _ or Survey.new returned _)
+    and any holds_description(path) returned false { identical(out, path) }
 }
 
 // Whatever is wrong with a survey's number, the message gives the range.

@@ -328,10 +328,11 @@ test "the story of a walk with four crossings on one point" with scenarios {
   check_story_with_picture(description, story)
 }
 
-fn check_survey(description: Str, arguments: Str, listing: Str) {
+fn check_survey(description: Str, arguments: Str, listing: Str, marks: Int? = none) {
   with_tool(() => {
     write_file("paper.txt", description)
     expect run_command(arguments, input: description) == CommandResult { stdout: listing }
+    expect read_file("map.svg").map(svg => svg.count("class=\"mark\"")) == marks
   })
 }
 
@@ -380,7 +381,7 @@ test "a survey of examples/klein.txt" with scenarios {
     The shortest closed path has length 1, with slopes 1/0, -1/0.
 
     """
-  check_survey(klein_example, "paper.txt --survey 3", listing)
+  check_survey(klein_example, "paper.txt --survey 3 -o map.svg", listing, marks: 32)
 }
 
 test "a survey of a band, whose ant has no slope" with scenarios {
@@ -504,7 +505,7 @@ test "a survey of examples/cube.txt" with scenarios {
     The shortest closed path has length 4, with slopes 0/1, 1/0, 0/-1, -1/0.
 
     """
-  check_survey(cube_example, "paper.txt --survey 4", listing)
+  check_survey(cube_example, "paper.txt --survey 4 -o map.svg", listing, marks: 48)
 }
 
 const strip = """
@@ -543,8 +544,9 @@ test "a survey whose lengths don't fit in 64 bits" with scenarios {
 test "a survey is refused whole if one of its slopes is too large" with scenarios {
   message = "these numbers are too large to follow exactly. Use a simpler place or a smaller survey"
   with_tool(() => {
-    expect run_command("- --survey 2", input: strip)
+    expect run_command("- --survey 2 {each("", "-o map.svg")}", input: strip)
       == CommandResult { exit_code: 1, stderr: "ant: {message}\n" }
+    expect read_file("map.svg") is none
   })
 }
 
@@ -563,4 +565,28 @@ test "other mistakes on a survey's command line keep their own messages" with sc
     expect run_command("band -survey 3").stderr.contains("needs two dashes")
     expect run_command("band --survey 3 --fold").stderr.contains("unknown option")
   })
+}
+
+test "a map never overwrites a description, even one that has no slope" with scenarios {
+  description = "sheets A\nglue A.right A.left twist\nant A at 1/3 1/2\n"
+  with_tool(() => {
+    write_file("band.txt", description)
+    expect run_command("{each("band.txt", "-", "band")} --survey 1 -o band.txt", input: description)
+      == CommandResult { exit_code: 2, stderr: "ant: the picture would overwrite a description\n" }
+    expect read_file("band.txt") == description
+  })
+}
+
+test "an earlier map is replaced, even if its sheets are named like a description's lines"
+    with scenarios {
+  with_tool(() => {
+    input = "sheets sheets glue ant\nant ant at 1/2 1/3"
+    expect run_command("- --survey 2 -o old.svg", input: input).exit_code == 0
+    expect run_command("band --survey 2 -o old.svg").exit_code == 0
+    expect (try read_file("old.svg")).contains("one-sided band")
+  })
+}
+
+test "whatever fails, there's a whole map or none" with scenarios {
+  with_tool(() => check_all_or_nothing("band --survey 1 -o map.svg"))
 }

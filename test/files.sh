@@ -59,3 +59,17 @@ grep -q 'only the first 500' notice
 "$PROGRAM" spiral -o /dev/stdout 2>&1 | cmp - spiral.svg
 "$PROGRAM" spiral -o /dev/stderr 2> printed.svg > story
 cmp printed.svg spiral.svg
+
+# A survey's map follows the same rules.
+"$PROGRAM" band --survey 2 -o map.svg > listing
+python3 -c 'import xml.dom.minidom as dom; dom.parse("map.svg")'
+"$PROGRAM" band --survey 2 | cmp - listing
+for name in /dev/stdout to-stdout; do
+  "$PROGRAM" band --survey 2 -o "$name" | cmp - map.svg
+done
+"$PROGRAM" band --survey 2 -o /dev/stderr 2> printed.svg | cmp - listing
+cmp printed.svg map.svg
+expect_refusal band --survey 2 -o link
+expect_refusal band --survey 2 -o /dev/stdout >> band
+"$PROGRAM" band --survey 50 -o large.svg | head -1 > listing
+test -s large.svg
