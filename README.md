@@ -3,6 +3,7 @@
 Follows a lopsided ant straight across square sheets with glued edges. It names the surface, and
 tells where the ant reappears, when it's mirrored and whether its path closes. With `-o`, it also
 writes an animated SVG of the sheets beside an unrolled view, which plays in a web browser.
+With `--survey`, it tries many slopes from one starting point, and maps how they end.
 
     stet build
     tmp/main examples/band.txt -o band.svg
@@ -59,6 +60,35 @@ share a point are side by side, in order. A view leaves out all of its numbers i
   crossings are less than about 30 pixels apart, as in a corner, or several share a point on a small
   sheet.
 
+## Surveying the slopes
+
+    tmp/main examples/klein.txt --survey 3 -o map.svg
+
+`--survey N`, for N from 1 to 50, tries every rise/run that has no common factor and has both numbers
+between -N and N. They go counterclockwise from `0/1`, and each is followed to its end:
+
+```
+The ant starts on A at (1/4, 1/3), with each of 32 slopes.
+0/1 closes: 2 crossings, length 2
+1/3 closes: 8 crossings, length 2√10, back mirrored after 1 crossing
+…
+
+Closed: 32. Corner: 0. Free edge: 0. Back mirrored: 8.
+The shortest closed path has length 1, with slopes 1/0, -1/0.
+```
+
+- The ant's line may leave out its slope, as in `ant A at 1/3 1/2`. One that's given is checked, and
+  isn't used. If any slope would be refused alone as too large, so is the survey, with exit code 1.
+- The length is the exact distance walked, in sheet widths.
+- `back mirrored after` counts the crossings before the ant first passes its starting point mirrored,
+  with any heading. `ends mirrored` says that it's mirrored where it stops.
+- Nothing is printed until every walk has ended, which takes a while on thousands of sheets.
+
+With `-o`, a survey saves a still map in place of the animation. Beside the sheets, each slope has a
+mark, `run` to the right and `rise` up: a green disc if its path closes, an orange triangle for a
+corner and a blue square for a free edge, with a ring if it comes back mirrored. Pointing at a mark
+shows its row. Up to N = 5, each mark is labeled with its slope.
+
 ## What's proved, and what's tested
 
 Proved, for every paper and every ant:
@@ -86,6 +116,12 @@ Proved, for every paper and every ant:
 - **The surface's name.** A piece with the facts of a sphere with some handles, cross-caps and holes
   gets the textbook's name for that. That every piece has such facts, and keeps its name however
   it's cut into sheets, is the classification of surfaces. That isn't proved here, only tested.
+- **A survey** has each of its slopes exactly once, counterclockwise from `0/1`, and is refused exactly
+  when one of them is too large. Each row has the ending, the last place and handedness, the crossings
+  and the first mirrored pass of the one walk that its slope has alone.
+- **A row's length** is exactly the sum of its legs' lengths, in lowest terms and with no square factor
+  under the root. The shortest length is a closed path's, no closed path in the survey is shorter, and
+  the ties are just the closed paths of that length. The summary's counts are only tested.
 - **The description.** None makes the parser panic, and an ant that it accepts starts unmirrored,
   inside one of the sheets. That the paper and the ant are the ones that were written is only tested.
 - **Files.** A file is only written after a check has found that it holds no description.
@@ -102,6 +138,10 @@ is only tested:
 - Each number is beside its crossing, in order, and covers no other number, arrow or label.
 - Chromium plays two walks, and checks that dashes and colors mean what the legend says, and that
   with real fonts the numbers miss the labels.
+- A survey's listing is compared, line for line, with the models' up to N = 5. At N = 50, one row in
+  43 is compared with the story that its slope gets alone.
+- The map is read back, and its marks, rings, labels and counts match the models. Chromium checks that
+  marks don't overlap and can be pointed at, and that labels cover nothing.
 - The messages for mistakes, and the exit codes.
 
 Indexes and overflow are checked at run time wherever they aren't proved safe. Working out one leg is
