@@ -116,9 +116,10 @@ Proved, for every paper and every ant:
 - **The surface's name.** A piece with the facts of a sphere with some handles, cross-caps and holes
   gets the textbook's name for that. That every piece has such facts, and keeps its name however
   it's cut into sheets, is the classification of surfaces. That isn't proved here, only tested.
-- **A survey** has each of its slopes exactly once, counterclockwise from `0/1`, and is refused exactly
-  when one of them is too large. Each row has the ending, the last place and handedness, the crossings
-  and the first mirrored pass of the one walk that its slope has alone.
+- **A survey** has each of its slopes exactly once, and is refused exactly when one of them is too
+  large. Each row has the ending, the last place and handedness, the crossings and the first mirrored
+  pass of the one walk that its slope has alone. That their order is counterclockwise is only tested,
+  for every N.
 - **A row's length** is exactly the sum of its legs' lengths, in lowest terms and with no square factor
   under the root. The shortest length is a closed path's, no closed path in the survey is shorter, and
   the ties are just the closed paths of that length. The summary's counts are only tested.
