@@ -50,10 +50,6 @@ fn split_root(square: Int) -> (Int, Int) {
     }
   }
 
-  prove every root: Int {
-    if root > square.isqrt() { root * root > square }
-  }
-
   (1, square)
 }
 
@@ -107,9 +103,6 @@ pub proof fn shorter_is_transitive(first: Length, second: Length, third: Length)
 proof fn fractions_are_ordered(a: Int, b: Int, c: Int, d: Int, e: Int, f: Int) {
   require b > 0, d > 0, f > 0, a * d < c * b, c * f < e * d
   claim a * f < e * b
-
-  prove a * d * f < c * b * f
-  prove c * f * b < e * d * b
 }
 
 pub Length is Shown {

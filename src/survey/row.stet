@@ -60,8 +60,6 @@ pub fn Row.follow(paper: Paper, home: Ant) -> Row {
       legs[legs.size - 1].outcome == :ends(ending) and legs[legs.size - 1].end == walk.ant
     }
 
-    invariant every leg in legs { leg.has_right_near_repeat(home) }
-    invariant is_first_mirrored_pass(back_mirrored_after, legs)
     invariant steps == legs.sum(leg => leg.steps())
     decreases most_crossings(paper, home) + 1 - legs.size
 

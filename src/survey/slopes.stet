@@ -27,11 +27,6 @@ pub fn slopes_within(reach: Reach) -> List<Heading> {
 
   var slopes = List<Heading>()
   for rise in -reach..reach + 1 {
-    invariant slopes.all_distinct(slope => slope)
-    invariant every slope: Heading {
-      slopes.has(slope) == (is_surveyed(slope, reach) and slope.rise < rise)
-    }
-
     for run in -reach..reach + 1 {
       invariant slopes.all_distinct(slope => slope)
       invariant every slope: Heading {
@@ -42,25 +37,6 @@ pub fn slopes_within(reach: Reach) -> List<Heading> {
     }
   }
 
-  prove every first in slopes {
-    every second in slopes {
-      every third in slopes {
-        if comes_before(first, third) { comes_before(first, second) or comes_before(second, third) }
-      }
-    }
-  } by {
-    order_leaves_no_gap(first, second, third)
-  }
-
   slopes.sort_with((first, second) => comes_before(first, second))
   slopes
-}
-
-proof fn order_leaves_no_gap(first: Heading, second: Heading, third: Heading) {
-  require comes_before(first, third)
-  claim comes_before(first, second) or comes_before(second, third)
-
-  prove (first.run * third.rise - first.rise * third.run) * second.rise
-    == (first.run * second.rise - first.rise * second.run) * third.rise
-      + (second.run * third.rise - second.rise * third.run) * first.rise
 }
