@@ -1,7 +1,11 @@
 # Notes
 
 ## Open questions about the spec
-None.
+- **May `--mm` round a place that falls between two tenths of a millimeter?** The ticket asks for whole
+  millimeters or tenths, and all of its cases come out even. But a third of 200 mm doesn't, and rule 1
+  says that nothing is rounded. The rule is kept: just those places are written exactly, as
+  `66 2/3 mm`. To have `66.7 mm` there, rule 1 needs an exception. A place close to a corner could
+  then read as the corner itself, and two different places could read the same.
 
 ## Rules that must always hold
 1. The ant reappears at exactly the point that is glued to the one where it left. Nothing is rounded.
@@ -19,6 +23,8 @@ None.
     that it would get alone.
 12. Every length is exact, and no closed path in the survey is shorter than the one that's called
     shortest.
+13. The width never changes the walk: it has the same crossings, slopes, mirroring and ending with
+   `--mm` as without it.
 
 ## Other rules
 - A slope is a whole number or rise/run.
@@ -44,3 +50,6 @@ None.
 - A viewer that doesn't animate shows all of the walk that's drawn.
 - A survey's row names its slope as the ant sets out, whichever way the seams turn it later.
 - The map shows the starting point as a cross, since the ant has no one heading there.
+- With `--mm`, the picture's line about a stop on a free edge counts as a caption, so it's in
+  millimeters too. The picture doesn't say how wide the sheets are.
+- If `--mm` and `--survey` are both given and one has a wrong number, the message is about that number.
