@@ -67,7 +67,7 @@ fn run_walk(text: Str, out: Path?) {
     if io.is_same_file(picture, "/dev/stdout") { return }
   }
 
-  io.with_stdout(add => report.tell(described, line => add("{line}\n")))
+  io.with_stdout(add => report.tell(described, none, line => add("{line}\n")))
 }
 
 fn run_survey(text: Str, reach: Reach, out: Path?) {

@@ -1,27 +1,31 @@
 // Tells the walk in words. The picture's captions use the same sentences.
 import io
 import ./ant { Ant }
+import ./fraction { Fraction }
 import ./paper { Edge, Paper }
+import ./ruler { Distance, Width }
 import ./scene { Scene }
 import ./square { Corner, Side }
 import ./surface { Surface, corners_meeting_at, surfaces_of }
 import ./walk { Crossing, Ending, Walk }
 
 // Passes on each line as soon as the ant gets that far.
-pub fn tell(scene: Scene, say: fn(Str) fails io.Error) {
+pub fn tell(scene: Scene, width: Width?, say: fn(Str) fails io.Error) {
   paper = scene.paper
   tell_surfaces(paper, say)
   say("")
-  say(start_sentence(paper, scene.ant))
+  if width is some(millimeters) { say("Each sheet is {millimeters} mm wide.") }
+  say(start_sentence(paper, scene.ant, width))
 
   var walk = Walk.new(scene.ant)
   while walk.next_leg(paper) is some(leg) {
     if leg.near_repeat is some(ant) { say("   {near_repeat_sentence(ant, walk.home)}") }
     match leg.outcome {
-      :crosses(crossing) => say("{walk.crossings}. {crossing_sentence(paper, leg.end, crossing)}")
+      :crosses(crossing) =>
+        say("{walk.crossings}. {crossing_sentence(paper, leg.end, crossing, width)}")
       :ends(ending) => {
         say("")
-        say(ending_sentence(paper, leg.end, ending))
+        say(ending_sentence(paper, leg.end, ending, width))
       }
     }
   }
@@ -51,14 +55,15 @@ pub fn surface_facts(surface: Surface) -> Text {
     + " ({vertices} - {edges} + {faces})."
 }
 
-pub fn start_sentence(paper: Paper, ant: Ant) -> Text {
-  "The ant starts on {paper.names[ant.sheet]} at ({ant.x.at}, {ant.y.at}), with {slope(ant)}."
+pub fn start_sentence(paper: Paper, ant: Ant, width: Width?) -> Text {
+  (x, y) = (place(ant.x.at, width), place(ant.y.at, width))
+  "The ant starts on {paper.names[ant.sheet]} at ({x}, {y}), with {slope(ant)}."
 }
 
-pub fn crossing_sentence(paper: Paper, leaving: Ant, crossing: Crossing) -> Text {
+pub fn crossing_sentence(paper: Paper, leaving: Ant, crossing: Crossing, width: Width?) -> Text {
   arrival = crossing.arrival
-  exit = place_on_edge(paper, leaving, crossing.side)
-  entry = place_on_edge(paper, arrival, crossing.seam.other.side)
+  exit = place_on_edge(paper, leaving, crossing.side, width)
+  entry = place_on_edge(paper, arrival, crossing.seam.other.side, width)
   handedness = handedness_news(leaving.is_mirrored, arrival.is_mirrored)
   "It leaves {exit} and reappears on {entry}, with {slope(arrival)}{handedness}."
 }
@@ -77,10 +82,10 @@ pub fn near_repeat_sentence(ant: Ant, home: Ant) -> Text {
   "It passes its starting point, but {differences.join(" and ")}, so the path hasn't closed yet."
 }
 
-pub fn ending_sentence(paper: Paper, ant: Ant, ending: Ending) -> Text {
+pub fn ending_sentence(paper: Paper, ant: Ant, ending: Ending, width: Width?) -> Text {
   match ending {
     :closed => "The path closes: position, heading and handedness all repeat."
-    :free_edge(side) => "The ant stops on {place_on_edge(paper, ant, side)}: that edge is free, with nothing glued to it."
+    :free_edge(side) => "The ant stops on {place_on_edge(paper, ant, side, width)}: that edge is free, with nothing glued to it."
     :corner(corner) => corner_sentence(paper, ant.sheet, corner)
   }
 }
@@ -109,6 +114,11 @@ pub fn tally_sentence(walk: Walk) -> Text {
 
 fn slope(ant: Ant) -> Text { "slope {ant.heading().rise}/{ant.heading().run}" }
 
-pub fn place_on_edge(paper: Paper, ant: Ant, side: Side) -> Text {
-  "{paper.edge_name(Edge { sheet: ant.sheet, side })} at {ant.along(side).at}"
+pub fn place_on_edge(paper: Paper, ant: Ant, side: Side, width: Width?) -> Text {
+  "{paper.edge_name(Edge { sheet: ant.sheet, side })} at {place(ant.along(side).at, width)}"
+}
+
+// A place is a fraction of a side, unless the sheets have a width.
+fn place(at: Fraction, width: Width?) -> Text {
+  if width is some(millimeters) { "{Distance.new(at, millimeters)}" } else { "{at}" }
 }

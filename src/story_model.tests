@@ -1,5 +1,6 @@
 // What should be said of a paper and an ant, worked out from the slow models alone. Only a
 // surface's name comes from the real code.
+import ./fraction { Fraction }
 import ./model { ModelEnding, Sighting, model_walk }
 import ./paper { Paper }
 import ./samples { AntPlan }
@@ -40,49 +41,66 @@ pub fn surface_lines(paper: Paper, sheet: Size) -> (Text, Text) {
 pub data LegStory { opening: Text, passing: Text? }
 pub data WalkStory { legs: List<LegStory>, ending: Text, tally: Text }
 
-pub fn walk_story(paper: Paper, plan: AntPlan) -> WalkStory {
+pub fn walk_story(paper: Paper, plan: AntPlan, width: Int?) -> WalkStory {
   walk = model_walk(paper, plan)
   home = walk.legs[0].start
   var legs = List<LegStory>(), twists = 0
   for index, leg in walk.legs {
     passing = leg.passing.map(ant => passing_line(ant, home))
     if index == 0 {
-      place = "{paper.names[home.sheet]} at ({home.x}, {home.y})"
+      place = "{paper.names[home.sheet]} at ({measured(home.x, width)}, {measured(home.y, width)})"
       opening = "The ant starts on {place}, with slope {plan.rise}/{plan.run}."
       legs.push(LegStory { opening, passing })
       continue
     }
 
     leaving = walk.legs[index - 1].end
-    legs.push(LegStory { opening: "{index}. {crossing_line(paper, leaving, leg.start)}", passing })
+    legs.push(LegStory {
+      opening: "{index}. {crossing_line(paper, leaving, leg.start, width)}",
+      passing,
+    })
+
     if leaving.is_mirrored != leg.start.is_mirrored { twists += 1 }
   }
 
-  ending = ending_line(paper, walk.legs[legs.size - 1].end, walk.ending)
+  ending = ending_line(paper, walk.legs[legs.size - 1].end, walk.ending, width)
   WalkStory { ending, tally: tally_line(legs.size - 1, twists), legs }
 }
 
-pub fn on_edge(paper: Paper, ant: Sighting) -> Text {
+// Counts along a ruler's marks, which are a tenth of a millimeter apart, to the last one that isn't
+// past the place.
+fn measured(place: Fraction, width: Int?) -> Text {
+  millimeters = width else return "{place}"
+  (top, bottom) = (place.numerator * millimeters, place.denominator)
+  var mark = 0
+  while (mark + 1) * bottom <= 10 * top { mark += 1 }
+  if mark * bottom == 10 * top { return "{F64(mark) / 10.0} mm" }
+
+  rest = Fraction { numerator: top - mark / 10 * bottom, denominator: bottom }
+  "{mark / 10} {rest} mm".trim_prefix("0 ")
+}
+
+pub fn on_edge(paper: Paper, ant: Sighting, width: Int?) -> Text {
   place: Text = match ("{ant.x}"[..], "{ant.y}"[..]) {
-    ("0", y) => "left at {y}"
-    ("1", y) => "right at {y}"
-    (x, "0") => "bottom at {x}"
-    (x, "1") => "top at {x}"
+    ("0", _) => "left at {measured(ant.y, width)}"
+    ("1", _) => "right at {measured(ant.y, width)}"
+    (_, "0") => "bottom at {measured(ant.x, width)}"
+    (_, "1") => "top at {measured(ant.x, width)}"
     else => panic("the ant is on an edge")
   }
 
   "{paper.names[ant.sheet]}.{place}"
 }
 
-fn crossing_line(paper: Paper, leaving: Sighting, arrival: Sighting) -> Text {
+fn crossing_line(paper: Paper, leaving: Sighting, arrival: Sighting, width: Int?) -> Text {
   news = if arrival.is_mirrored {
     if leaving.is_mirrored { ", still mirrored" } else { ", now mirrored" }
   } else {
     if leaving.is_mirrored { ", no longer mirrored" } else { "" }
   }
 
-  "It leaves {on_edge(paper, leaving)} and reappears on {on_edge(paper, arrival)},"
-    + " with slope {arrival.rise}/{arrival.run}{news}."
+  "It leaves {on_edge(paper, leaving, width)} and reappears on"
+    + " {on_edge(paper, arrival, width)}, with slope {arrival.rise}/{arrival.run}{news}."
 }
 
 fn passing_line(ant: Sighting, home: Sighting) -> Text {
@@ -97,11 +115,11 @@ fn passing_line(ant: Sighting, home: Sighting) -> Text {
   "It passes its starting point, but {difference}, so the path hasn't closed yet."
 }
 
-fn ending_line(paper: Paper, ant: Sighting, ending: ModelEnding) -> Text {
+fn ending_line(paper: Paper, ant: Sighting, ending: ModelEnding, width: Int?) -> Text {
   match ending {
     :closed => "The path closes: position, heading and handedness all repeat."
     :free_edge =>
-      "The ant stops on {on_edge(paper, ant)}: that edge is free, with nothing glued to it."
+      "The ant stops on {on_edge(paper, ant, width)}: that edge is free, with nothing glued to it."
     :corner => {
       (is_top, is_right) = (ant.y.numerator > 0, ant.x.numerator > 0)
       corner = "{if is_top { "top" } else { "bottom" }} {if is_right { "right" } else { "left" }}"

@@ -29,7 +29,13 @@ fn Showing.of(paper: Paper, plan: AntPlan) -> Showing {
   var walk = model_walk(paper, plan)
   stops_short = walk.legs.size - 1 > 500
   walk.legs.truncate(501)
-  Showing { still: picture.still(), picture, walk, story: walk_story(paper, plan), stops_short }
+  Showing {
+    still: picture.still(),
+    picture,
+    walk,
+    story: walk_story(paper, plan, none),
+    stops_short,
+  }
 }
 
 fn Showing.distance_to(self, spot: Spot) -> F64 {

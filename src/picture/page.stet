@@ -37,7 +37,8 @@ pub fn draw(scene: Scene) -> Drawing {
   var walk = Walk.new(scene.ant)
   legs = walk.first_legs(paper)
   (verdict, last_caption): (Text, Text) = match walk.ending {
-    some(ending) => (report.ending_sentence(paper, walk.ant, ending), report.tally_sentence(walk))
+    some(ending) =>
+      (report.ending_sentence(paper, walk.ant, ending, none), report.tally_sentence(walk))
     none => (walk_goes_on, walk_goes_on)
   }
 
@@ -138,7 +139,7 @@ fn walk_on(
 
 // During each leg, says how the ant got there. `last` is shown while it rests.
 fn captions(scene: Scene, legs: [Leg], last: Str, timeline: Timeline, y: F64) -> List<Html> {
-  var shown = List<Html>(), news = report.start_sentence(scene.paper, scene.ant)
+  var shown = List<Html>(), news = report.start_sentence(scene.paper, scene.ant, none)
   for index, leg in legs {
     var lines = text_line(news, "caption", y, 16.0)
     if leg.near_repeat is some(ant) {
@@ -148,7 +149,7 @@ fn captions(scene: Scene, legs: [Leg], last: Str, timeline: Timeline, y: F64) ->
     (start, end) = timeline.span(index)
     shown.push("<g display='none'>{timeline.show_between(start, end)}{lines}</g>\n")
     if leg.outcome is :crosses(crossing) {
-      news = "{index + 1}. {report.crossing_sentence(scene.paper, leg.end, crossing)}"
+      news = "{index + 1}. {report.crossing_sentence(scene.paper, leg.end, crossing, none)}"
     }
   }
 

@@ -46,7 +46,7 @@ test "the captions tell the same story as the command" (paper_plan: PaperPlan, a
   scene = scene_of(paper_plan.build(), ant_plan)
   svg = draw(scene).svg.replace("&#39;", "'")
   var is_about_ant = false
-  report.tell(scene, line => {
+  report.tell(scene, none, line => {
     is_about_ant = is_about_ant or line.is_empty()
     if is_about_ant and not line.is_empty() { expect svg.contains(">{line.trim()}</text>") }
   })

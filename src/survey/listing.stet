@@ -27,7 +27,7 @@ pub fn row_line(paper: Paper, row: Row) -> Text {
   ending: Text = match row.ending {
     :closed => "closes"
     :corner(corner) => "stops at {report.corner_name(paper, row.end.sheet, corner)}"
-    :free_edge(side) => "stops on {report.place_on_edge(paper, row.end, side)}"
+    :free_edge(side) => "stops on {report.place_on_edge(paper, row.end, side, width: none)}"
   }
 
   var line =

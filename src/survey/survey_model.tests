@@ -36,7 +36,7 @@ fn model_row(paper: Paper, plan: AntPlan) -> ModelRow {
   end = walk.legs[walk.legs.size - 1].end
   ending: Text = match walk.ending {
     :closed => "closes"
-    :free_edge => "stops on {on_edge(paper, end)}"
+    :free_edge => "stops on {on_edge(paper, end, width: none)}"
     :corner => "stops at the {if end.y.numerator > 0 { "top" } else { "bottom" }}"
       + " {if end.x.numerator > 0 { "right" } else { "left" }} corner of {paper.names[end.sheet]}"
   }
