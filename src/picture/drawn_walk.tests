@@ -1,6 +1,7 @@
 // At each moment, both views show the ant where the slow model has it.
 import /src/model { ModelWalk, Sighting, model_walk }
 import /src/paper { Edge, Paper }
+import /src/ruler { Width }
 import /src/samples { AntPlan, Gluing, PaperPlan, every_paper, scene_of, shuffled_paper }
 import /src/story_model { WalkStory, walk_story }
 import ./geometry { Point }
@@ -24,8 +25,8 @@ data Showing {
   stops_short: Bool,
 }
 
-fn Showing.of(paper: Paper, plan: AntPlan) -> Showing {
-  picture = Picture.read(page.draw(scene_of(paper, plan)).svg)
+fn Showing.of(paper: Paper, plan: AntPlan, width: Width? = none) -> Showing {
+  picture = Picture.read(page.draw(scene_of(paper, plan), width).svg)
   var walk = model_walk(paper, plan)
   stops_short = walk.legs.size - 1 > 500
   walk.legs.truncate(501)
@@ -33,7 +34,7 @@ fn Showing.of(paper: Paper, plan: AntPlan) -> Showing {
     still: picture.still(),
     picture,
     walk,
-    story: walk_story(paper, plan, none),
+    story: walk_story(paper, plan, width),
     stops_short,
   }
 }
@@ -224,6 +225,18 @@ test "the animation waits, walks at a steady speed and rests" (
   showing.check_leg(Int(leg_pick) % showing.walk.legs.size)
   showing.check_leg(showing.walk.legs.size - 1)
   showing.check_finished(showing.picture.frame(1.0 - 3.9 / loops[0]))
+}
+
+test "with a width, the captions and the verdict are in millimeters" (
+  paper: PaperPlan,
+  ant: AntPlan,
+  width: Width,
+  leg_pick: u16,
+) {
+  showing = Showing.of(paper.build(), ant, width)
+  showing.check_leg(0)
+  showing.check_leg(Int(leg_pick) % showing.walk.legs.size)
+  showing.check_finished(showing.still)
 }
 
 // Between them, these walks close, stop at a corner and at a free edge, and pass their start.

@@ -2,6 +2,7 @@
 import markup
 import /src/paper { Paper }
 import /src/report
+import /src/ruler { Width }
 import /src/scene { Scene }
 import /src/surface { surfaces_of }
 import /src/unroll { Tile, tiles_of }
@@ -28,7 +29,8 @@ const walk_goes_on = "The walk goes on: only its first {most_drawn_crossings} cr
 // `stops_short` says that the walk is longer than the part that's drawn.
 pub data Drawing { svg: Text, stops_short: Bool }
 
-pub fn draw(scene: Scene) -> Drawing {
+// A width only changes how the places are worded.
+pub fn draw(scene: Scene, width: Width? = none) -> Drawing {
   claim if result.stops_short {
     report.ending_sentence never called and report.tally_sentence never called
   }
@@ -38,7 +40,7 @@ pub fn draw(scene: Scene) -> Drawing {
   legs = walk.first_legs(paper)
   (verdict, last_caption): (Text, Text) = match walk.ending {
     some(ending) =>
-      (report.ending_sentence(paper, walk.ant, ending, none), report.tally_sentence(walk))
+      (report.ending_sentence(paper, walk.ant, ending, width), report.tally_sentence(walk))
     none => (walk_goes_on, walk_goes_on)
   }
 
@@ -52,7 +54,7 @@ pub fn draw(scene: Scene) -> Drawing {
     <g id="unrolled">{unrolled_view(scene, legs, tiles, right, timeline)}</g>
     <g transform="translate({margin} {number(below + 40.0)})">{legend}</g>
     {text_line(verdict, "title", below + 92.0, 18.0)}
-    <g id="captions">{captions(scene, legs, last_caption, timeline, below + 118.0)}</g>
+    <g id="captions">{captions(scene, width, legs, last_caption, timeline, below + 118.0)}</g>
     """
   svg = titled(paper, scene.ant.sheet, ant_art, body, below + 156.0)
   Drawing { svg, stops_short: walk.ending is none }
@@ -138,8 +140,15 @@ fn walk_on(
 }
 
 // During each leg, says how the ant got there. `last` is shown while it rests.
-fn captions(scene: Scene, legs: [Leg], last: Str, timeline: Timeline, y: F64) -> List<Html> {
-  var shown = List<Html>(), news = report.start_sentence(scene.paper, scene.ant, none)
+fn captions(
+  scene: Scene,
+  width: Width?,
+  legs: [Leg],
+  last: Str,
+  timeline: Timeline,
+  y: F64,
+) -> List<Html> {
+  var shown = List<Html>(), news = report.start_sentence(scene.paper, scene.ant, width)
   for index, leg in legs {
     var lines = text_line(news, "caption", y, 16.0)
     if leg.near_repeat is some(ant) {
@@ -149,7 +158,7 @@ fn captions(scene: Scene, legs: [Leg], last: Str, timeline: Timeline, y: F64) ->
     (start, end) = timeline.span(index)
     shown.push("<g display='none'>{timeline.show_between(start, end)}{lines}</g>\n")
     if leg.outcome is :crosses(crossing) {
-      news = "{index + 1}. {report.crossing_sentence(scene.paper, leg.end, crossing, none)}"
+      news = "{index + 1}. {report.crossing_sentence(scene.paper, leg.end, crossing, width)}"
     }
   }
 

@@ -52,6 +52,30 @@ test "the captions tell the same story as the command" (paper_plan: PaperPlan, a
   })
 }
 
+// All that comes before the verdict, and the captions without their words or the size that fits
+// them.
+fn without_sentences(svg: Str) -> List<Text> {
+  (views, captions) = svg.cut_text("<g id=\"captions\">")
+  verdict = views.split_text("<text").list().last() else panic("a picture has text")
+  var parts: List<Text> = [views.trim_suffix(verdict), verdict.cut_text("font-size").0]
+  for piece in (captions else panic("a picture has captions")).split_text("</text>") {
+    parts.push(piece.cut_text("font-size").0)
+  }
+
+  parts
+}
+
+test "a width changes nothing in the picture but its sentences" (
+  paper_plan: PaperPlan,
+  ant_plan: AntPlan,
+  width: Width,
+) {
+  scene = scene_of(paper_plan.build(), ant_plan)
+  (measured, plain) = (draw(scene, width), draw(scene))
+  expect without_sentences(measured.svg) == without_sentences(plain.svg)
+  expect measured.stops_short == plain.stops_short
+}
+
 test "a crossing is numbered twice on the sheets and once unrolled, unless there are many" {
   doughnut = "sheets A\nglue A.left A.right\nglue A.top A.bottom\nant A at 1/2 1/7 slope"
   expect draw(parse("{doughnut} 2/3")).svg.count("class=\"badge") == 15
