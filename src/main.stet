@@ -5,6 +5,7 @@ import system
 import ./picture/map
 import ./picture/page
 import ./report
+import ./ruler { Width }
 import ./scene { SceneError }
 import ./survey/listing
 import ./survey/slopes { Reach }
@@ -21,10 +22,11 @@ data Options {
   description: cli.FileOrDash,  // a file, or - for standard input
   out: cli.File?,               // where to write the animated SVG, or a survey's map
   survey: Reach?,               // try every slope whose rise and run are from -N to N
-}
+  mm: Width?,                   // give places in millimeters, on sheets that are N mm wide
+} where mm is none or survey is none, "--mm is for one walk, and can't be used with --survey"
 
 Options is cli.Cli {
-  description as "DESCRIPTION", out as "-o --out FILE", survey as "--survey N"
+  description as "DESCRIPTION", out as "-o --out FILE", survey as "--survey N", mm as "--mm N"
 }
 
 type WouldOverwrite {}
@@ -47,16 +49,20 @@ fn run(options: Options) {
   text = io.reader_or_stdin(options.description.path()).read_all().into_text()
     else fail SceneError { message: "the description isn't UTF-8 text" }
   out = options.out?.path()
-  if options.survey is some(reach) { run_survey(text, reach, out) } else { run_walk(text, out) }
+  if options.survey is some(reach) {
+    run_survey(text, reach, out)
+  } else {
+    run_walk(text, options.mm, out)
+  }
 }
 
-fn run_walk(text: Str, out: Path?) {
+fn run_walk(text: Str, width: Width?, out: Path?) {
   described = scene.parse(text)
 
   // The picture comes first, since `| head` can end the program partway through the story.
   if out is some(picture) {
     if holds_description(picture) { fail WouldOverwrite {} }
-    drawing = page.draw(described)
+    drawing = page.draw(described, width)
     io.save_or_print(picture, add => add(drawing.svg))
 
     // An SVG isn't valid with the notice or the story after it.
@@ -67,7 +73,7 @@ fn run_walk(text: Str, out: Path?) {
     if io.is_same_file(picture, "/dev/stdout") { return }
   }
 
-  io.with_stdout(add => report.tell(described, none, line => add("{line}\n")))
+  io.with_stdout(add => report.tell(described, width, line => add("{line}\n")))
 }
 
 fn run_survey(text: Str, reach: Reach, out: Path?) {
@@ -90,18 +96,28 @@ claim before io.save_or_print(out, _) {
     and any holds_description(path) returned false { identical(out, path) }
 }
 
-// Whatever is wrong with a survey's number, the message gives the range.
+// Whatever is wrong with an option's number, the message gives the range.
 fn report_usage(error: cli.Error) -> u8 {
-  is_about_reach = match error.reason {
+  if is_about_number(error, "--survey", most: 50) {
+    return cli.report(cli.invalid("ant", "--survey takes a whole number from 1 to 50"))
+  }
+
+  if is_about_number(error, "--mm", most: 1000) {
+    return cli.report(cli.invalid("ant", "--mm takes a whole number from 1 to 1000"))
+  }
+
+  cli.report(error)
+}
+
+fn is_about_number(error: cli.Error, option: Str, most: Int) -> Bool {
+  match error.reason {
     :two_dashes => false
 
     // In `ant --survey FILE`, the description was taken for the number.
-    :too_few => word_after("--survey") is some(word) and word.to_int() is not some(1..=50)
-    else => "{error.name}" == "--survey"
+    :too_few =>
+      word_after(option) is some(word) and not (word.to_int() is some(n) and 1 <= n <= most)
+    else => "{error.name}" == option
   }
-
-  if not is_about_reach { return cli.report(error) }
-  cli.report(cli.invalid("ant", "--survey takes a whole number from 1 to 50"))
 }
 
 fn word_after(option: Str) -> Text? {
