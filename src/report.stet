@@ -120,5 +120,5 @@ pub fn place_on_edge(paper: Paper, ant: Ant, side: Side, width: Width?) -> Text 
 
 // A place is a fraction of a side, unless the sheets have a width.
 fn place(at: Fraction, width: Width?) -> Text {
-  if width is some(millimeters) { "{Distance.new(at, millimeters)}" } else { "{at}" }
+  if width is some(millimeters) { Distance.new(at, millimeters).text() } else { at.text() }
 }
