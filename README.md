@@ -3,6 +3,7 @@
 Follows a lopsided ant straight across square sheets with glued edges. It names the surface, and
 tells where the ant reappears, when it's mirrored and whether its path closes. With `-o`, it also
 writes an animated SVG of the sheets beside an unrolled view, which plays in a web browser.
+With `--mm`, it gives the places in millimeters, to rule the trail on real paper.
 With `--survey`, it tries many slopes from one starting point, and maps how they end.
 
     stet build
@@ -59,6 +60,25 @@ share a point are side by side, in order. A view leaves out all of its numbers i
   other, and the number, or the middle of its row, within 36 pixels of it. That can fail where
   crossings are less than about 30 pixels apart, as in a corner, or several share a point on a small
   sheet.
+
+## On real paper
+
+    tmp/main examples/tube.txt --mm 200
+
+`--mm N`, for N from 1 to 1000, says that each sheet is N millimeters wide. Every place in the story,
+and in the picture's captions, is then a distance from the sheet's left or bottom:
+
+```
+Each sheet is 200 mm wide.
+The ant starts on A at (50 mm, 40 mm), with slope 1/4.
+1. It leaves A.right at 77.5 mm and reappears on B.left at 77.5 mm, with slope 1/4.
+```
+
+- Distances are in whole millimeters or tenths. Nothing is rounded, so one that falls between two
+  tenths is written with its fraction, as in `66 2/3 mm`. Another width may come out even:
+  examples/klein.txt has thirds at 200, and none at 120 or 210.
+- The description still gives the start in fractions of a side.
+- It's for one walk. Together with `--survey`, the exit code is 2.
 
 ## Surveying the slopes
 
@@ -123,6 +143,9 @@ Proved, for every paper and every ant:
 - **A row's length** is exactly the sum of its legs' lengths, in lowest terms and with no square factor
   under the root. The shortest length is a closed path's, no closed path in the survey is shorter, and
   the ties are just the closed paths of that length. The summary's counts are only tested.
+- **A distance in millimeters** is exactly its place times the width. So a place that's clear of the
+  corners stays clear of them, and two marks that are measured from opposite ends of a seam add up to
+  the width. How it's written, and that each sentence has the right one, is only tested.
 - **The description.** None makes the parser panic, and an ant that it accepts starts unmirrored,
   inside one of the sheets. That the paper and the ant are the ones that were written is only tested.
 - **Files.** A file is only written after a check has found that it holds no description.
@@ -133,6 +156,8 @@ is only tested:
 - Whole walks and surfaces agree with slow, independent models, on generated papers and on every
   gluing of one sheet. Surfaces also do on every gluing of two.
 - The printed story is compared, line for line, with one that those models tell.
+- With `--mm`, the story and the captions are compared with the models' too. That the width changes
+  nothing else in the walk or the picture is tested, on generated papers and widths.
 - The SVG is read back and played. Its title, seams, labels, arrows and faces match the paper, and in
   both views the ant, its trail, the numbers, the captions and the last ring match the models. One
   that stops short says so, and has no ring.
