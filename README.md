@@ -111,48 +111,50 @@ shows its row. Up to N = 5, each mark is labeled with its slope.
 
 ## What's proved, and what's tested
 
+A *leg* is one straight stretch of the walk, across one sheet. The proofs are about exact values, such
+as legs, places and counts. Turning those into words and pixels is only tested.
+
 Proved, for every paper and every ant:
 - **Moving.** The ant moves exactly along its slope, and reappears on the glued edge at exactly the
   same fraction of the way along, or one minus that.
 - **Mirroring.** It's mirrored exactly when it has crossed an odd number of twisted seams, and those
   are the seams that really swap its left and right.
 - **Closing.** The path closes the first time that position, heading and handedness all repeat, and
-  only then. Every other visit to the starting point is found as a near repeat, and nothing else is.
+  only then. Every pass over the starting point that's mirrored or heading another way is found, and
+  none is made up.
 - **Stopping.** Otherwise the ant walks on to an edge. It stops there if that's a corner or a free
   edge, and crosses if it isn't.
-- **Every walk ends.** The ant never reappears in the same way twice, and there are only so many
-  ways. The proved limit is loose. A tighter one, 8 × sheets × (|rise| + |run|) crossings, is only
-  tested.
-- **The list of legs** that the picture is drawn from is the beginning of the walk, in order and with
-  none left out. It reaches the ending if the walk has at most 500 crossings, and otherwise stops at
-  the edge after the 500th. There's only one such beginning, so it's the story's. No verdict or
-  tally is written for a picture that stops short.
+- **Every walk ends.** That it takes at most 8 × sheets × (|rise| + |run|) crossings is only tested.
+- **The legs for the picture** are the beginning of the story's walk, in order and with none left out.
+  They reach the ending if the walk has at most 500 crossings, and otherwise stop at the edge after
+  the 500th. That the picture then says so, and shows no ending, is only tested.
 - **Unrolling.** In exact fractions, the whole trail lies on one straight line, with no jump or bend.
 - **Seams' looks.** On a paper of up to 24 seams, two glued edges are given the same color and number
-  of arrowheads exactly when they're glued to each other. That they're drawn so is only tested.
+  of arrowheads exactly when they're glued to each other.
 - **The surface's facts.** Each sheet is in one piece, with just the sheets that seams connect it to.
   A piece is one-sided exactly when paint could spread from its first sheet's front to its back. Its
   vertices, edges and rims are those that the glue makes, each counted once.
-- **The surface's name.** A piece with the facts of a sphere with some handles, cross-caps and holes
-  gets the textbook's name for that. That every piece has such facts, and keeps its name however
-  it's cut into sheets, is the classification of surfaces. That isn't proved here, only tested.
-- **A survey** has each of its slopes exactly once, and is refused exactly when one of them is too
-  large. Each row has the ending, the last place and handedness, the crossings and the first mirrored
-  pass of the one walk that its slope has alone. That their order is counterclockwise is only tested,
-  for every N.
+- **The surface's name.** A piece gets the textbook's name for a surface with its sidedness, rims and
+  Euler characteristic. That every piece has such a name, and keeps it however it's cut into sheets,
+  is the classification of surfaces, which is only tested here.
+- **A survey** has each of its slopes exactly once. Each row agrees with that slope's own walk on how
+  and where it ends, whether it ends mirrored, its number of crossings, and when it first comes back
+  mirrored. If the description is accepted, the survey is refused exactly when one of its slopes is
+  too large. That the rows go counterclockwise is only tested, for every N.
 - **A row's length** is exactly the sum of its legs' lengths, in lowest terms and with no square factor
   under the root. The shortest length is a closed path's, no closed path in the survey is shorter, and
   the ties are just the closed paths of that length. The summary's counts are only tested.
 - **A distance in millimeters** is exactly its place times the width. So a place that's clear of the
   corners stays clear of them, and two marks that are measured from opposite ends of a seam add up to
-  the width. How it's written, and that each sentence has the right one, is only tested.
-- **The description.** None makes the parser panic, and an ant that it accepts starts unmirrored,
-  inside one of the sheets. That the paper and the ant are the ones that were written is only tested.
-- **Files.** A file is only written after a check has found that it holds no description.
-  That the check itself is right is only tested, on generated descriptions and parts of them.
+  the width.
+- **The description.** No text makes the parser crash, and an ant that it accepts starts unmirrored,
+  inside one of the sheets. That a good description is accepted, and gives the paper and the ant that
+  were written, is only tested.
+- **Files.** A file is only written after a check has found no description in it. The check itself is
+  only tested. It looks for a line that begins with `sheets`, `glue` or `ant`, so it misses a
+  description that's compressed or in UTF-16, and `-o` replaces that like any other file.
 
-The proofs stop at exact values, such as legs, tiles and counts. Turning those into words and pixels
-is only tested:
+Tested:
 - Whole walks and surfaces agree with slow, independent models, on generated papers and on every
   gluing of one sheet. Surfaces also do on every gluing of two.
 - The printed story is compared, line for line, with one that those models tell.
