@@ -169,6 +169,18 @@ test "no description or part of one is overwritten, whichever one is being drawn
   })
 }
 
+const not_a_picture = "ant: the picture would overwrite a file that isn't a picture\n"
+
+test "a lesson plan isn't replaced by a picture or a map" with scenarios {
+  plan = "Lesson plan for Monday\nCut out the bands first.\n"
+  with_tool(() => {
+    write_file("plan.txt", plan)
+    expect run_command("band {each("", "--survey 1")} -o plan.txt")
+      == CommandResult { exit_code: 2, stderr: not_a_picture }
+    expect read_file("plan.txt") == plan
+  })
+}
+
 test "any other file is replaced, even one of the description's size" with scenarios {
   with_tool(() => {
     write_file("old.svg", "x".repeat(each(0, band.size, 9999)))

@@ -33,6 +33,11 @@ cat band | expect_refusal /dev/stdin -o link
 sed 's/slope 0/slope 2/' band | expect_refusal - -o band
 expect_refusal band -o /dev/stdout >> band
 
+# Nor is a description replaced if it's compressed.
+gzip < band > band.gz
+zcat band.gz | expect_refusal - -o band.gz
+zcat band.gz | cmp - original
+
 # The picture is saved even if nobody reads a long story to its end.
 printf 'sheets A\nglue A.left A.right\nant A at 1/2 1/3 slope 1/5000\n' > spiral
 "$PROGRAM" spiral -o spiral.svg | head -1 > story
