@@ -181,11 +181,56 @@ test "a lesson plan isn't replaced by a picture or a map" with scenarios {
   })
 }
 
-test "any other file is replaced, even one of the description's size" with scenarios {
+// A picture's first bytes, and some that come close.
+table Opening   | bytes: Str {
+  nothing       | ""
+  picture       | "<svg"
+  cut_short     | "<sv"
+  capitals      | "<SVG"
+  after_a_space | " <svg"
+  second_line   | "\n<svg"
+  after_a_mark  | "\u{feff}<svg"
+  xml           | "<?xml version='1.0'?><svg"
+}
+
+// Files that have a description's line are left to the tests around this one.
+fn check_saving_over(contents: [u8], command: Str) {
+  if ["sheets", "glue", "ant"].any(word => contents.contains(word)) { return }
+
   with_tool(() => {
-    write_file("old.svg", "x".repeat(each(0, band.size, 9999)))
-    expect run_command("- -o old.svg", input: band).exit_code == 0
-    expect (try read_file("old.svg")).starts_with("<svg")
+    write_file("old", contents)
+    ran = run_command("{command} -o old")
+    if contents.is_empty() or contents.starts_with("<svg") {
+      expect ran == run_command("{command} -o new") and ran.exit_code == 0
+      expect read_file("old") == read_file("new")
+    } else {
+      expect ran == CommandResult { exit_code: 2, stderr: not_a_picture }
+      expect read_file_bytes("old") == copy contents
+    }
+  })
+}
+
+test "a file is replaced exactly if it's empty or begins as a picture does" (
+  opening: Opening,
+  rest: List<u8>,
+  is_map: Bool,
+) with scenarios {
+  check_saving_over(concat([opening.bytes, rest]), if is_map { "band --survey 1" } else { "band" })
+}
+
+test "that goes for each opening, alone or in a file of the description's size or more"
+    with scenarios {
+  opening = each(Opening.all).bytes
+  contents = opening.pad_end(each(0, band.size, 9999), 'x')
+  check_saving_over(contents, each("band", "band --survey 1"))
+}
+
+test "a description isn't replaced, even if it begins as a picture does" with scenarios {
+  with_tool(() => {
+    write_file("notes", "<svg>\n{band}")
+    expect run_command("band {each("", "--survey 1")} -o notes")
+      == CommandResult { exit_code: 2, stderr: "ant: the picture would overwrite a description\n" }
+    expect read_file("notes") == "<svg>\n{band}"
   })
 }
 

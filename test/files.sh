@@ -78,3 +78,43 @@ expect_refusal band --survey 2 -o link
 expect_refusal band --survey 2 -o /dev/stdout >> band
 "$PROGRAM" band --survey 50 -o large.svg | head -1 > listing
 test -s large.svg
+
+# A file that isn't a picture is never replaced, by any name, even if a stream goes to it too.
+echo 'Lesson plan' > plan
+cp plan original-plan
+ln -s plan to-plan
+ln plan same-plan
+ln -s /dev/stderr to-stderr
+for survey in '' '--survey 2'; do
+  for name in plan ./plan to-plan same-plan; do
+    expect_refusal band $survey -o "$name"
+  done
+  expect_refusal band $survey -o plan >> plan
+  cmp plan original-plan
+
+  cp plan log
+  code=0
+  "$PROGRAM" band $survey -o log 2>> log || code=$?
+  test "$code" = 2
+  echo "ant: the picture would overwrite a file that isn't a picture" | cat plan - | cmp - log
+done
+
+# A stream that's added to such a file replaces nothing, so it still gets the picture.
+for name in /dev/stdout /dev/fd/1 to-stdout; do
+  cp plan log
+  "$PROGRAM" band -o "$name" >> log
+  cat plan named.svg | cmp - log
+done
+for name in /dev/stderr /dev/fd/2 to-stderr; do
+  cp plan log
+  "$PROGRAM" band -o "$name" 2>> log > story
+  cat plan named.svg | cmp - log
+done
+
+# So do a named pipe and a device.
+mkfifo pipe
+timeout 20 cat pipe > piped.svg &
+"$PROGRAM" band -o pipe > story
+wait
+cmp piped.svg named.svg
+"$PROGRAM" band -o /dev/null | cmp - story
