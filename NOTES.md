@@ -1,11 +1,7 @@
 # Notes
 
 ## Open questions about the spec
-- **May `--mm` round a place that falls between two tenths of a millimeter?** The ticket asks for whole
-  millimeters or tenths, and all of its cases come out even. But a third of 200 mm doesn't, and rule 1
-  says that nothing is rounded. The rule is kept: just those places are written exactly, as
-  `66 2/3 mm`. To have `66.7 mm` there, rule 1 needs an exception. A place close to a corner could
-  then read as the corner itself, and two different places could read the same.
+None.
 
 ## Rules that must always hold
 1. The ant reappears at exactly the point that is glued to the one where it left. Nothing is rounded.
@@ -14,7 +10,8 @@
 4. A corner or a free edge always stops the ant, and I'm told which one it was.
 5. In the unrolled view, the trail is one straight line.
 6. The surface gets its right name, however I cut it into sheets.
-7. The picture never overwrites a description of mine.
+7. The picture never overwrites a description of mine. `-o` never replaces a file unless it's empty or
+   begins as a picture does.
 8. What the picture draws is exactly the beginning of the walk that the story tells, and it's cut
    short exactly when the walk has more than 500 crossings.
 9. A picture that stops short says so, and never shows an ending.
@@ -37,8 +34,11 @@
   A survey is refused if that's so of any of its slopes, or of the unused one on the ant's line.
 - A sheet's name is one word, with no dot, `#` or control character. Capitals matter. A very wide
   one may spill over its sheet.
-- `-o` refuses a file in which any line begins with the word `sheets`, `glue` or `ant`, and a file
-  that it can't read. It replaces any other, even a description that's compressed or in UTF-16.
+- `-o` takes a file for a description if any line begins with the word `sheets`, `glue` or `ant`. It
+  refuses that even if it begins with `<svg`, or standard output is being added to it. It also refuses a
+  file that it can't read.
+- A symbolic link to the file where standard output or standard error goes counts as that stream. The
+  file's own name doesn't, so `-o plan.txt >> plan.txt` is refused.
 - If `-o` leads to standard output, as `/dev/stdout` does, the picture is printed without the story.
   If it leads to standard error, the line that says that the picture stops short is left out.
 - Slopes are printed as rise/run on the ant's current sheet, and aren't reduced.

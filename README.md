@@ -40,6 +40,10 @@ examples/ also has a tube, a doughnut, a Klein bottle, a cube and a walk into a 
 Give `-` as the file to read standard input. The exit code is 0 however the walk ends, 1 for a
 mistake in the description, and 2 for a wrong option or a file that can't be read or written.
 
+`-o` only replaces a file that's empty or begins with `<svg`, as these pictures do, and never one that
+has a description in it. Otherwise nothing is printed or saved, and the exit code is 2. A picture can
+also go to standard output, standard error, a pipe or a device.
+
 The story has no length limit, and takes little memory. The picture is saved before it's told.
 
 ## The picture
@@ -150,9 +154,10 @@ Proved, for every paper and every ant:
 - **The description.** No text makes the parser crash, and an ant that it accepts starts unmirrored,
   inside one of the sheets. That a good description is accepted, and gives the paper and the ant that
   were written, is only tested.
-- **Files.** A file is only written after a check has found no description in it. The check itself is
-  only tested. It looks for a line that begins with `sheets`, `glue` or `ant`, so it misses a
-  description that's compressed or in UTF-16, and `-o` replaces that like any other file.
+- **Files.** Before a file is replaced, it has been read and found to be empty or to begin with `<svg`,
+  and a check has found no description in it. That check is only tested, and so is telling a file that
+  would be replaced from a stream or a new name. What another program writes there between the check
+  and the save isn't noticed.
 
 Tested:
 - Whole walks and surfaces agree with slow, independent models, on generated papers and on every

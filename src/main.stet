@@ -1,5 +1,6 @@
 // The command line. This is the only module that touches files or prints.
 import cli
+import file_details
 import io
 import system
 import ./picture/map
@@ -29,7 +30,10 @@ Options is cli.Cli {
   description as "DESCRIPTION", out as "-o --out FILE", survey as "--survey N", mm as "--mm N"
 }
 
-type WouldOverwrite {}
+table WouldOverwrite | what: LogLine {
+  description        | "a description"
+  other_file         | "a file that isn't a picture"
+}
 
 // This goes by what the file holds, since a pipe doesn't say which files it came from, and may have
 // changed or joined them on the way, as in `sed … FILE | ant - -o FILE`.
@@ -43,6 +47,32 @@ fn holds_description(path: Path) -> Bool {
   }
 
   false
+}
+
+// Saving replaces a regular file, unless it's reached by a link that stands for standard output or
+// standard error, as /dev/stdout does. `io.is_same_file` can't tell that from `-o FILE >> FILE`.
+fn saving_replaces(path: Path) -> Bool {
+  if io.stat(path)?.kind != :file { return false }
+  is_link = file_details.metadata(path, follow: false)?.kind == :link
+  not is_link or Disk.save_target(path) is :other(_)
+}
+
+fn is_empty_or_picture(path: Path) -> Bool {
+  claim never uses files except [files.read]
+  claim every contents: List<u8> {
+    if succeeds and io.holds(path.display(), contents) {
+      result == (contents.is_empty() or contents.starts_with("<svg"))
+    }
+  }
+
+  var reader = io.reader(path)
+  reader.fill("<svg".size) == 0 or reader.buffered().starts_with("<svg")
+}
+
+fn save_picture(path: Path, svg: Str) {
+  if holds_description(path) { fail WouldOverwrite.description }
+  if saving_replaces(path) and not is_empty_or_picture(path) { fail WouldOverwrite.other_file }
+  io.save_or_print(path, add => add(svg))
 }
 
 fn run(options: Options) {
@@ -61,9 +91,8 @@ fn run_walk(text: Str, width: Width?, out: Path?) {
 
   // The picture comes first, since `| head` can end the program partway through the story.
   if out is some(picture) {
-    if holds_description(picture) { fail WouldOverwrite {} }
     drawing = page.draw(described, width)
-    io.save_or_print(picture, add => add(drawing.svg))
+    save_picture(picture, drawing.svg)
 
     // An SVG isn't valid with the notice or the story after it.
     if drawing.stops_short and not io.is_same_file(picture, "/dev/stderr") {
@@ -79,9 +108,7 @@ fn run_walk(text: Str, width: Width?, out: Path?) {
 fn run_survey(text: Str, reach: Reach, out: Path?) {
   survey = Survey.new(scene.parse_setup(text), reach)
   if out is some(picture) {
-    if holds_description(picture) { fail WouldOverwrite {} }
-    svg = map.draw(survey)
-    io.save_or_print(picture, add => add(svg))
+    save_picture(picture, map.draw(survey))
     if io.is_same_file(picture, "/dev/stdout") { return }
   }
 
@@ -94,6 +121,12 @@ claim never uses files except [files.read, io.save_or_print]
 claim before io.save_or_print(out, _) {
   (scene.parse returned _ or Survey.new returned _)
     and any holds_description(path) returned false { identical(out, path) }
+}
+
+// And it's only replaced after it was seen to be empty, or to begin as a picture does.
+claim before io.save_or_print(out, _) {
+  (any saving_replaces(path) returned false { identical(out, path) })
+    or any is_empty_or_picture(path) returned true { identical(out, path) }
 }
 
 // Whatever is wrong with an option's number, the message gives the range.
@@ -135,7 +168,7 @@ fn main() -> u8 {
         1,
         "ant: these numbers are too large to follow exactly. Use a simpler place or a smaller survey",
       )
-      WouldOverwrite(_) => io.report(2, "ant: the picture would overwrite a description")
+      WouldOverwrite(file) => io.report(2, "ant: the picture would overwrite {file.what}")
       io.Error(reason) => io.report(2, "ant: {reason}")
     }
   }

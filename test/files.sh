@@ -90,6 +90,7 @@ for survey in '' '--survey 2'; do
     expect_refusal band $survey -o "$name"
   done
   expect_refusal band $survey -o plan >> plan
+  expect_refusal band $survey -o to-plan 1< plan
   cmp plan original-plan
 
   cp plan log
