@@ -79,6 +79,38 @@ test "a stop at a corner" with scenarios {
   })
 }
 
+const tube_story = """
+  The paper is a tube (cylinder).
+  It is two-sided, with 2 rims and Euler characteristic 0 (2 vertices - 3 edges + 1 face).
+
+  The ant starts on A at (1/2, 1/3), with slope 0/1.
+  1. It leaves A.right at 1/3 and reappears on A.left at 1/3, with slope 0/1.
+
+  The path closes: position, heading and handedness all repeat.
+  It crossed 1 seam, 0 with a twist. That's even, so it isn't mirrored.
+
+  """
+
+test "a soft line break or a lone CR ends a comment" with scenarios {
+  tube =
+    "sheets A\n# the seam{each("\u{2028}", "\r")}glue A.right A.left\nant A at 1/2 1/3 slope 0\n"
+  with_tool(() => {
+    write_file("tube.txt", tube)
+    write_file("old.svg", "<svg>\n<title>The paper is a disc</title>\n</svg>\n")
+    expect run_command("tube.txt -o old.svg") == CommandResult { stdout: tube_story }
+    expect (try read_file("old.svg")).contains("<title>The paper is a tube")
+  })
+}
+
+test "a message counts each kind of line ending once" with scenarios {
+  input = "sheets A B # one\rglue A.right B.left # two\u{b}glue B.right A.left # three\u{c}"
+    + "# four\u{85}# five\u{2029}# six\r\nglue A.left B.top\nant A at 1/2 1/3 slope 0\n"
+  with_tool(() => {
+    expect run_command("-", input: input)
+      == CommandResult { exit_code: 1, stderr: "ant: line 7: A.left is already glued\n" }
+  })
+}
+
 test "each exit code" with scenarios {
   with_tool(() => {
     expect run_command("-", input: "sheets A A")
