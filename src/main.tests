@@ -2,6 +2,7 @@
 import server/scenarios {
   CommandResult, check_all_or_nothing, read_file, read_file_bytes, run_command, write_file,
 }
+import ./samples { LineEnding }
 
 const band = "sheets A\nglue A.right A.left twist\nant A at 1/2 1/3 slope 0\n"
 
@@ -162,7 +163,13 @@ type Statement = sheets | glue | ant
 type Padding = plain | indented | commented | windows
 
 // A file of the teacher's, which has at least one line of a description among any other bytes.
-data Draft { before: List<u8>?, statement: Statement, padding: Padding, after: List<u8>? }
+data Draft {
+  before: List<u8>?,
+  statement: Statement,
+  padding: Padding,
+  ending: LineEnding,
+  after: List<u8>?,
+}
 
 fn Draft.contents(self) -> List<u8> {
   words = match @statement {
@@ -173,7 +180,7 @@ fn Draft.contents(self) -> List<u8> {
 
   var contents = List<u8>()
   if @before is some(bytes) {
-    contents = concat([bytes, "\n"])
+    contents = concat([bytes, @ending.characters])
   } else if @padding is :windows {
     contents.extend("\u{feff}")
   }
@@ -185,7 +192,7 @@ fn Draft.contents(self) -> List<u8> {
     :windows => "{words}\r"
   })
 
-  if @after is some(bytes) { contents.append(concat(["\n", bytes])) }
+  if @after is some(bytes) { contents.append(concat([@ending.characters, bytes])) }
   contents
 }
 
@@ -196,8 +203,19 @@ test "no description or part of one is overwritten, whichever one is being drawn
   with_tool(() => {
     write_file("draft", draft.contents())
     command = if is_piped { "- -o draft" } else { "band -o draft" }
-    expect run_command(command, input: band).exit_code == 2
+    expect run_command(command, input: band)
+      == CommandResult { exit_code: 2, stderr: "ant: the picture would overwrite a description\n" }
     expect read_file_bytes("draft") == draft.contents()
+  })
+}
+
+test "nor is one whose lines end in a lone CR" with scenarios {
+  tube = "# My tube\rsheets A\rglue A.right A.left\rant A at 1/2 1/3 slope 0\r"
+  with_tool(() => {
+    write_file("tube.txt", tube)
+    expect run_command("band --survey 1 -o tube.txt")
+      == CommandResult { exit_code: 2, stderr: "ant: the picture would overwrite a description\n" }
+    expect read_file("tube.txt") == tube
   })
 }
 

@@ -128,3 +128,14 @@ pub fn setup_of(paper: Paper, plan: AntPlan) -> Setup {
 }
 
 expect every_paper(1).size == 25
+
+pub table LineEnding | characters: Str {
+  lf                 | "\n"
+  cr_lf              | "\r\n"
+  cr                 | "\r"
+  vertical_tab       | "\u{b}"
+  form_feed          | "\u{c}"
+  next_line          | "\u{85}"
+  line_separator     | "\u{2028}"
+  paragraph          | "\u{2029}"
+}

@@ -1,4 +1,4 @@
-import ./samples { AntPlan, PaperPlan, ant_at }
+import ./samples { AntPlan, LineEnding, PaperPlan, ant_at }
 
 test "lines come in any order, with comments, blank lines and what Windows adds" {
   scene = parse(
@@ -100,4 +100,45 @@ test "and about a start that has no slope after it" {
   line = each("ant B at 1/2 1/2", "ant A on 1/2 1/2", "ant A at 1 1/2", "ant A at 1/2 0", "ant A")
   expect survey_complaint(line) == complaint("{line} slope 1")
     and survey_complaint(line) != "accepted"
+}
+
+// The last three are mistakes, and so is any but the blank and the comment if it comes twice.
+table Statement | plain: Str {
+  blank         | ""
+  comment       | "# a comment"
+  row           | "sheets C D # a row"
+  seam          | "glue A.right B.left"
+  twist         | "glue B.right A.left twist#"
+  second_ant    | "ant A at 1/2 1/2 slope 1"
+  no_such_edge  | "glue A.up B.top"
+  no_such_word  | "fold A"
+}
+
+data Written { statement: Statement, ending: LineEnding }
+
+// All that's understood of a description, or the complaint about it, for a walk and for a survey.
+fn meaning(text: Str) -> (Text, Scene?, Setup?) {
+  ("", parse(text), parse_setup(text)) catch e { (e.explanation(), none, none) }
+}
+
+test "a description means the same, and has the same line numbers, however its lines end" (
+  lines: List<Written>,
+) {
+  var plain = "sheets A B\n", written = "sheets A B\n"
+  for line in lines {
+    plain.add("{line.statement.plain}\n")
+    written.add(line.statement.plain)
+
+    // This keeps one line's CR apart from the next one's LF.
+    if written.ends_with("\r") and line.ending is :lf { written.add(" ") }
+    written.add(line.ending.characters)
+  }
+
+  ant = "ant B at 1/2 1/3 slope 2"
+  expect meaning("{written}{ant}") == meaning("{plain}{ant}")
+}
+
+test "two endings in a row count as two, unless they make CR LF" {
+  endings = "{each(LineEnding.all).characters}{each(LineEnding.all).characters}"
+  expect complaint("#{endings}fold").starts_with(if endings == "\r\n" { "3:" } else { "4:" })
 }
