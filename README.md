@@ -36,6 +36,8 @@ examples/ also has a tube, a doughnut, a Klein bottle, a cube and a walk into a 
 - **Places** are fractions of a side, from the left and from the bottom. The ant starts inside a sheet.
 - **The slope** is a whole number such as `2`, or rise/run. The signs give the direction: `-2/3` is
   down and to the right, `2/-3` is up and to the left, and `1/0` is straight up.
+- **A line** ends at LF, CR LF, a lone CR, U+000B, U+000C, U+0085, U+2028 or U+2029, in any mix, and so
+  does its comment. Line numbers count each ending once.
 
 Give `-` as the file to read standard input. The exit code is 0 however the walk ends, 1 for a
 mistake in the description, and 2 for a wrong option or a file that can't be read or written.

@@ -43,7 +43,7 @@ fn holds_description(path: Path) -> Bool {
 
   var reader = io.reader(path)
   while reader.read_line() is some(line) {
-    if scene.is_description_line(line.utf8_lossy()) { return true }
+    if scene.has_description_line(line.utf8_lossy()) { return true }
   }
 
   false

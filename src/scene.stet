@@ -4,6 +4,7 @@
 //     glue A.right B.left
 //     glue B.right A.left twist  # This is a comment.
 //     ant A at 1/2 1/3 slope 2/3
+import unicode
 import ./ant { Ant, Heading, Pace }
 import ./fraction { Fraction }
 import ./paper { Edge, Paper }
@@ -84,7 +85,7 @@ const ant_hint = "Write a line like: ant A at 1/2 1/3 slope 2"
 // The lines that say something, without their comments.
 fn lines_of(text: Str) -> List<Line> {
   var lines = List<Line>()
-  for index, written in text.trim_prefix("\u{feff}").lines() {
+  for index, written in split_lines(text) {
     line = Line { number: index + 1, words: words_of(written) }
     keyword = line.words.first() else continue
     if not is_keyword(keyword) {
@@ -97,12 +98,21 @@ fn lines_of(text: Str) -> List<Line> {
   lines
 }
 
+// `lines` skips a byte order mark at the start, and splits at LF and CR LF.
+fn split_lines(text: Str) -> List<Str> {
+  text.lines().flat_map(line => unicode.split_where(line, is_other_line_ending))
+}
+
+fn is_other_line_ending(character: Char) -> Bool {
+  character is '\r' | '\u{b}' | '\u{c}' | '\u{85}' | '\u{2028}' | '\u{2029}'
+}
+
 fn words_of(line: Str) -> List<Str> { line.cut('#').0.words().list() }
 fn is_keyword(word: Str) -> Bool { word is "sheets" | "glue" | "ant" }
 
-// Whether a line begins as a description's lines do, even if the rest of it has a mistake.
-pub fn is_description_line(line: Str) -> Bool {
-  words_of(line).first() is some(word) and is_keyword(word)
+// Whether any line begins as a description's lines do, even if the rest of it has a mistake.
+pub fn has_description_line(text: Str) -> Bool {
+  split_lines(text).any(line => words_of(line).first() is some(word) and is_keyword(word))
 }
 
 fn Line.error(self, take message: Text) -> SceneError {
