@@ -112,6 +112,40 @@ test "a message counts each kind of line ending once" with scenarios {
   })
 }
 
+test "pasted spaces only part the words, and don't become sheets" with scenarios {
+  input = "sheets A B \u{a0}# two sheets, and \u{200b} in a comment\n\u{a0}\n"
+    + "glue\u{a0}A.right\u{2003}B.left\n\u{3000}glue B.right A.left twist\u{a0}\n"
+    + "ant A at 1/2\u{202f}1/3 slope 1/9\n"
+  story = """
+    The paper is a one-sided band (Möbius strip).
+    It is one-sided, with 1 rim and Euler characteristic 0 (4 vertices - 6 edges + 2 faces).
+
+    The ant starts on A at (1/2, 1/3), with slope 1/9.
+    1. It leaves A.right at 7/18 and reappears on B.left at 7/18, with slope 1/9.
+    2. It leaves B.right at 1/2 and reappears on A.left at 1/2, with slope -1/9, now mirrored.
+    3. It leaves A.right at 7/18 and reappears on B.left at 7/18, with slope -1/9, still mirrored.
+    4. It leaves B.right at 5/18 and reappears on A.left at 13/18, with slope 1/9, no longer mirrored.
+    5. It leaves A.right at 5/6 and reappears on B.left at 5/6, with slope 1/9.
+    6. It leaves B.right at 17/18 and reappears on A.left at 1/18, with slope -1/9, now mirrored.
+
+    The ant stops on A.bottom at 1/2: that edge is free, with nothing glued to it.
+    It crossed 6 seams, 3 with a twist. That's odd, so it's mirrored.
+
+    """
+  with_tool(() => {
+    expect run_command("-", input: input) == CommandResult { stdout: story }
+  })
+}
+
+test "a zero-width space is refused, and doesn't become a sheet" with scenarios {
+  input = "sheets A B \u{200b}\nglue A.right B.left\nant A at 1/2 1/3 slope 0\n"
+  message =
+    "ant: line 1: there's an invisible character, U+200B. Delete it, or type the line again\n"
+  with_tool(() => {
+    expect run_command("-", input: input) == CommandResult { exit_code: 1, stderr: message }
+  })
+}
+
 test "each exit code" with scenarios {
   with_tool(() => {
     expect run_command("-", input: "sheets A A")
