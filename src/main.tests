@@ -2,7 +2,7 @@
 import server/scenarios {
   CommandResult, check_all_or_nothing, read_file, read_file_bytes, run_command, write_file,
 }
-import ./samples { LineEnding }
+import ./samples { LineEnding, SpacePick, space }
 
 const band = "sheets A\nglue A.right A.left twist\nant A at 1/2 1/3 slope 0\n"
 
@@ -194,7 +194,7 @@ test "nor when the pipe has changed the description, as sed would" with scenario
 }
 
 type Statement = sheets | glue | ant
-type Padding = plain | indented | commented | windows
+type Padding = plain | indented(SpacePick) | commented | windows
 
 // A file of the teacher's, which has at least one line of a description among any other bytes.
 data Draft {
@@ -221,7 +221,7 @@ fn Draft.contents(self) -> List<u8> {
 
   contents.extend(match @padding {
     :plain => "{words}"
-    :indented => " \t{words.replace(" ", "\t")}"
+    :indented(pick) => " {space(pick)}{words.replace(" ", space(pick))}"
     :commented => "{words}# to do"
     :windows => "{words}\r"
   })

@@ -139,3 +139,12 @@ pub table LineEnding | characters: Str {
   line_separator     | "\u{2028}"
   paragraph          | "\u{2029}"
 }
+
+const spaces = " \t\u{a0}\u{1680}\u{2000}\u{2001}\u{2002}\u{2003}\u{2004}\u{2005}\u{2006}\u{2007}"
+  + "\u{2008}\u{2009}\u{200a}\u{202f}\u{205f}\u{3000}"
+
+pub type SpacePick = Int where 0 <= it < 18
+
+pub fn space(pick: SpacePick) -> Text { "{spaces.char_list()[pick]}" }
+
+expect spaces.char_count() == 18

@@ -1,4 +1,4 @@
-import ./samples { AntPlan, LineEnding, PaperPlan, ant_at }
+import ./samples { AntPlan, LineEnding, PaperPlan, SpacePick, ant_at, space }
 
 test "lines come in any order, with comments, blank lines and what Windows adds" {
   scene = parse(
@@ -114,20 +114,26 @@ table Statement | plain: Str {
   no_such_word  | "fold A"
 }
 
-data Written { statement: Statement, ending: LineEnding }
+// The spaces go before the line, between its words and after it.
+data Written { statement: Statement, spaces: [SpacePick?; 3], ending: LineEnding }
+
+fn Written.text(self) -> Text {
+  gaps = @spaces.map(pick => pick.map(each => space(each)))
+  "{gaps[0] else ""}{@statement.plain.replace(" ", gaps[1] else " ")}{gaps[2] else ""}"
+}
 
 // All that's understood of a description, or the complaint about it, for a walk and for a survey.
 fn meaning(text: Str) -> (Text, Scene?, Setup?) {
   ("", parse(text), parse_setup(text)) catch e { (e.explanation(), none, none) }
 }
 
-test "a description means the same, and has the same line numbers, however its lines end" (
+test "a description has the same meaning and line numbers, whatever its spaces and line endings" (
   lines: List<Written>,
 ) {
   var plain = "sheets A B\n", written = "sheets A B\n"
   for line in lines {
     plain.add("{line.statement.plain}\n")
-    written.add(line.statement.plain)
+    written.add(line.text())
 
     // This keeps one line's CR apart from the next one's LF.
     if written.ends_with("\r") and line.ending is :lf { written.add(" ") }
@@ -141,4 +147,39 @@ test "a description means the same, and has the same line numbers, however its l
 test "two endings in a row count as two, unless they make CR LF" {
   endings = "{each(LineEnding.all).characters}{each(LineEnding.all).characters}"
   expect complaint("#{endings}fold").starts_with(if endings == "\r\n" { "3:" } else { "4:" })
+}
+
+const every_line = "sheets A B\nglue A.right B.left twist # a seam\n\nant B at 1/2 1/3 slope -2/3"
+
+test "each space reads as a plain one does, wherever it is" {
+  pasted = space(each(0..18))
+  for at in 0..=every_line.size {
+    (before, after) = (every_line[..at], every_line[at..])
+    expect meaning("{before}{pasted}{after}") == meaning("{before} {after}")
+  }
+}
+
+test "what takes no room is refused with its line and code, except in a comment or as a first mark" {
+  (pasted, code) = each(
+    ("\u{ad}", "U+00AD"),
+    ("\u{200b}", "U+200B"),
+    ("\u{2060}", "U+2060"),
+    ("\u{feff}", "U+FEFF"),
+  )
+  mark = each("", "\u{feff}")
+  for at in 0..=every_line.size {
+    before = "{mark}{every_line[..at]}"
+    text = "{before}{pasted}{every_line[at..]}"
+    if before.split('\n').last()?.has('#') == true or (before == "" and code == "U+FEFF") {
+      expect meaning(text) == meaning(every_line)
+    } else {
+      expect meaning(text).0.starts_with("line {before.count("\n") + 1}: ")
+      expect meaning(text).0.contains(code)
+    }
+  }
+}
+
+test "other unseen characters are part of a name, as the joiner in an emoji is" {
+  name = each("👩\u{200d}🏫", "A\u{200c}B", "❤\u{fe0f}", "\u{180e}")
+  expect parse("sheets {name}\nant {name} at 1/2 1/2 slope 0").paper.names == ["{name}"]
 }
