@@ -22,7 +22,7 @@ None.
     shortest.
 13. The width never changes the walk: it has the same crossings, slopes, mirroring and ending with
    `--mm` as without it.
-14. A description means the same whichever of README.md's line endings it's written with.
+14. A description means the same whichever of README.md's spaces and line endings it's written with.
 
 ## Other rules
 - A slope is a whole number or rise/run.

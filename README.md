@@ -38,6 +38,11 @@ examples/ also has a tube, a doughnut, a Klein bottle, a cube and a walk into a 
   down and to the right, `2/-3` is up and to the left, and `1/0` is straight up.
 - **A line** ends at LF, CR LF, a lone CR, U+000B, U+000C, U+0085, U+2028 or U+2029, in any mix, and so
   does its comment. Line numbers count each ending once.
+- **Pasted spaces** count as plain ones: U+00A0, U+1680, U+2000 to U+200A, U+202F, U+205F and U+3000.
+- **Characters that take no room** are refused outside a comment, with their line and code: U+00AD,
+  U+200B, U+2060 and U+FEFF. A byte order mark at the very start is skipped.
+- **Other unseen characters,** such as the joiner in an emoji, count as part of a word, if they aren't
+  control characters. So one can still be a sheet's whole name, or make two names look alike.
 
 Give `-` as the file to read standard input. The exit code is 0 however the walk ends, 1 for a
 mistake in the description, and 2 for a wrong option or a file that can't be read or written.

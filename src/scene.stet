@@ -87,6 +87,7 @@ fn lines_of(text: Str) -> List<Line> {
   var lines = List<Line>()
   for index, written in split_lines(text) {
     line = Line { number: index + 1, words: words_of(written) }
+    for word in line.words { line.refuse_zero_width(word) }
     keyword = line.words.first() else continue
     if not is_keyword(keyword) {
       fail line.error("a line begins with sheets, glue or ant, and not '{keyword}'")
@@ -107,7 +108,7 @@ fn is_other_line_ending(character: Char) -> Bool {
   character is '\r' | '\u{b}' | '\u{c}' | '\u{85}' | '\u{2028}' | '\u{2029}'
 }
 
-fn words_of(line: Str) -> List<Str> { line.cut('#').0.words().list() }
+fn words_of(line: Str) -> List<Str> { unicode.words(line.cut('#').0) }
 fn is_keyword(word: Str) -> Bool { word is "sheets" | "glue" | "ant" }
 
 // Whether any line begins as a description's lines do, even if the rest of it has a mistake.
@@ -117,6 +118,15 @@ pub fn has_description_line(text: Str) -> Bool {
 
 fn Line.error(self, take message: Text) -> SceneError {
   SceneError { line_number: @number, message }
+}
+
+fn Line.refuse_zero_width(self, word: Str) {
+  for character in word.chars {
+    if character is '\u{ad}' | '\u{200b}' | '\u{2060}' | '\u{feff}' {
+      code = Int(character).hex(4).upper_ascii()
+      fail @error("there's an invisible character, U+{code}. Delete it, or type the line again")
+    }
+  }
 }
 
 fn Line.add_sheets(self, edit sheets: SheetNumbers) -> List<Size> {
