@@ -146,6 +146,18 @@ test "a zero-width space is refused, and doesn't become a sheet" with scenarios 
   })
 }
 
+test "a huge slope or place is refused as too large, in a survey too" with scenarios {
+  (arguments, ant) = each(
+    ("-", "ant A at 1/2 1/3 slope -99999999999999999999"),
+    ("- --survey 1", "ant A at 1/99999999999999999999 1/3"),
+  )
+  message = "these numbers are too large to follow exactly. Use a simpler place or slope"
+  with_tool(() => {
+    expect run_command(arguments, input: "sheets A\nglue A.right A.left\n{ant}\n")
+      == CommandResult { exit_code: 1, stderr: "ant: line 3: {message}\n" }
+  })
+}
+
 test "each exit code" with scenarios {
   with_tool(() => {
     expect run_command("-", input: "sheets A A")
