@@ -61,7 +61,7 @@ test "a place has to be inside the sheet" {
 }
 
 test "a slope has to be whole numbers" {
-  slope = each("0.5", "up", "/2", "-9223372036854775808", "99999999999999999999")
+  slope = each("0.5", "up", "/2")
   expect complaint("ant A at 1/2 1/2 slope {slope}").contains("'{slope}' isn't a slope")
 }
 
@@ -182,4 +182,63 @@ test "what takes no room is refused with its line and code, except in a comment 
 test "other unseen characters are part of a name, as the joiner in an emoji is" {
   name = each("👩\u{200d}🏫", "A\u{200c}B", "❤\u{fe0f}", "\u{180e}")
   expect parse("sheets {name}\nant {name} at 1/2 1/2 slope 0").paper.names == ["{name}"]
+}
+
+const too_large = "2: these numbers are too large to follow exactly. Use a simpler place or slope"
+
+type Sign = unsigned | plus | minus
+
+// A number that's `offset` from a power of two, so that it's on either side of each kind of limit.
+data Numeral { sign: Sign, has_zeros: Bool, power: Power, offset: Offset }
+type Power = Int where 0 <= it <= 126
+type Offset = Int where -2 <= it <= 2
+
+fn Numeral.size(self) -> i128 { ((i128(1) << @power) + @offset).abs() }
+
+fn Numeral.text(self) -> Text {
+  sign = match @sign {
+    :unsigned => ""
+    :plus => "+"
+    :minus => "-"
+  }
+
+  "{sign}{"0".repeat(if @has_zeros { 30 } else { 0 })}{@size()}"
+}
+
+// The start's two denominators, times the rise or the run, have to fit too.
+fn verdict_on(factors: [i128]) -> Str {
+  var room = i128(Int.max_value())
+  for factor in factors { room /= factor }
+  if room > 0 { "accepted" } else { too_large }
+}
+
+test "a well-written slope is accepted, or refused as too large" (rise: Numeral, run: Numeral?) {
+  slope = if run is some(bottom) { "{rise.text()}/{bottom.text()}" } else { rise.text() }
+  largest = max(rise.size(), run?.size() else 1)
+  if largest == 0 { return }
+
+  line = "ant A at 1/2 1/2 slope {slope}"
+  expect complaint(line) == survey_complaint(line) == verdict_on([2, 2, largest])
+}
+
+test "and so is a place inside the sheet" (top: Numeral, bottom: Numeral, is_first: Bool) {
+  if top.sign is :minus or bottom.sign is :minus or not 0 < top.size() < bottom.size() { return }
+
+  place = "{top.text()}/{bottom.text()}"
+  line = if is_first { "ant A at {place} 1/2" } else { "ant A at 1/2 {place}" }
+  expect complaint("{line} slope 1") == verdict_on([2, bottom.size()])
+  expect survey_complaint(line) == verdict_on([bottom.size()])
+}
+
+test "the first numbers past the limit are too large, with either sign" {
+  huge = "{each("", "+", "-")}{each("9223372036854775808", "9223372036854775809", "9".repeat(999))}"
+  line = "ant A at 1/2 1/2 slope {each("{huge}", "{huge}/1", "0/{huge}", "{huge}/{huge}")}"
+  expect complaint(line) == survey_complaint(line) == too_large
+}
+
+test "a word that's badly written is called that, even if it has a huge number" {
+  huge = "99999999999999999999"
+  word = each("{huge}x", "{huge}.5", "{huge}/", "{huge}/x", "x/{huge}", "1/{huge}/3", "--{huge}")
+  expect complaint("ant A at 1/2 1/2 slope {word}").contains("'{word}' isn't a slope")
+  expect complaint("ant A at {word} 1/2 slope 1").contains("'{word}' has to be a fraction")
 }
