@@ -23,6 +23,7 @@ None.
 13. The width never changes the walk: it has the same crossings, slopes, mirroring and ending with
    `--mm` as without it.
 14. A description means the same whichever of README.md's spaces and line endings it's written with.
+15. When only a number's size is wrong, the message says so.
 
 ## Other rules
 - A slope is a whole number or rise/run.

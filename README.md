@@ -36,6 +36,7 @@ examples/ also has a tube, a doughnut, a Klein bottle, a cube and a walk into a 
 - **Places** are fractions of a side, from the left and from the bottom. The ant starts inside a sheet.
 - **The slope** is a whole number such as `2`, or rise/run. The signs give the direction: `-2/3` is
   down and to the right, `2/-3` is up and to the left, and `1/0` is straight up.
+- **A number** past 2^63 - 1, of either sign, is refused as too large to follow exactly.
 - **A line** ends at LF, CR LF, a lone CR, U+000B, U+000C, U+0085, U+2028 or U+2029, in any mix, and so
   does its comment. Line numbers count each ending once.
 - **Pasted spaces** count as plain ones: U+00A0, U+1680, U+2000 to U+200A, U+202F, U+205F and U+3000.

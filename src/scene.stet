@@ -82,6 +82,9 @@ fn read_paper(text: Str) -> Draft {
 
 const ant_hint = "Write a line like: ant A at 1/2 1/3 slope 2"
 
+const too_large_message =
+  "these numbers are too large to follow exactly. Use a simpler place or slope"
+
 // The lines that say something, without their comments.
 fn lines_of(text: Str) -> List<Line> {
   var lines = List<Line>()
@@ -173,7 +176,7 @@ fn Line.add_seam(self, sheets: SheetNumbers, edit paper: Paper) {
 fn Line.ant(self, sheets: SheetNumbers) -> Ant {
   [_, name, "at", x, y, "slope", slope] = @words else fail @error("can't read the ant. {ant_hint}")
   Ant.place(@sheet(name, sheets), @coordinate(x), @coordinate(y), @heading(slope))
-    else fail @error("these numbers are too large to follow exactly. Use a simpler place or slope")
+    else fail @error(too_large_message)
 }
 
 fn Line.start(self, sheets: SheetNumbers) -> Start {
@@ -195,7 +198,7 @@ fn Line.edge(self, word: Str, sheets: SheetNumbers) -> Edge {
 }
 
 fn Line.coordinate(self, word: Str) -> Fraction {
-  if parse_ratio(word) is some((numerator, denominator)) and 0 < numerator < denominator {
+  if @ratio(word) is some((numerator, denominator)) and 0 < numerator < denominator {
     return Fraction { numerator, denominator }
   }
 
@@ -205,15 +208,28 @@ fn Line.coordinate(self, word: Str) -> Fraction {
 }
 
 fn Line.heading(self, word: Str) -> Heading {
-  (rise, run) = parse_ratio(word) else fail @error(
+  (rise, run) = @ratio(word) else fail @error(
     "'{word}' isn't a slope. Write a whole number such as 2, or rise/run such as -2/3"
   )
   if rise == 0 and run == 0 { fail @error("a slope of 0/0 doesn't point anywhere") }
   Heading { rise, run }
 }
 
-// Reads "2/3", or "2" as 2/1. Each number keeps its own sign.
-fn parse_ratio(word: Str) -> (Pace, Pace)? {
+// Reads "2/3", or "2" as 2/1. Each number keeps its own sign. Returns none if the word is badly
+// written, and fails if only a number's size is wrong.
+fn Line.ratio(self, word: Str) -> (Pace, Pace)? {
   (top, bottom) = word.cut('/')
-  (try Pace.of(try top.to_int()), try Pace.of(try (bottom else "1").to_int()))
+  paces = (parse_pace(top), parse_pace(bottom else "1")) catch _ { return none }
+  (some(first), some(second)) = paces else fail @error(too_large_message)
+  (first, second)
+}
+
+// Fails if this isn't a whole number, and returns none if it's too large.
+fn parse_pace(digits: Str) -> Pace? {
+  claim fails == (parsed_int(digits) is none)
+  claim if succeeds and parsed_int(digits) is some(number) {
+    if number.abs() <= Int.max_value() { result == number } else { result is none }
+  }
+
+  Pace.of(digits.parse_int() catch :too_large { return none })
 }
