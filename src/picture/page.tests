@@ -1,5 +1,6 @@
-import /src/samples { AntPlan, PaperPlan, scene_of }
+import /src/samples { AntPlan, PaperPlan, ant_at, scene_of }
 import /src/scene { parse }
+import ./viewer { Picture, select }
 
 // The text after each `opening`, up to the next `closing`.
 fn pieces_between(svg: Str, opening: Str, closing: Str) -> List<Text> {
@@ -83,4 +84,42 @@ test "a crossing is numbered twice on the sheets and once unrolled, unless there
   // The copies are too small.
   expect draw(parse("{doughnut} 11/13")).svg.count("class=\"badge") == 48
   expect draw(parse("{doughnut} 12/13")).svg.count("class=\"badge") == 0
+}
+
+type LongPace = Int where -400 <= it <= 400
+data LongSlope { rise: LongPace, run: LongPace } where rise != 0 or run != 0
+
+// Every edge is glued, and the start is off the lines through the corners, so most walks are long.
+fn long_picture(plan: PaperPlan, slope: LongSlope) -> Text {
+  paper = PaperPlan { ..plan, seams_left_out: 0 }.build()
+  short = scene_of(paper, AntPlan { sheet_pick: 0, x: (1, 1), y: (1, 1), rise: 0, run: 1 })
+  draw(Scene { ..short, ant: ant_at((1, 7), (1, 11), (slope.rise, slope.run)) }).svg
+}
+
+// A browser pays for each ant in every frame, whether or not it's shown. An ant can stand in 8
+// ways, and parts of it can be on 5 legs at once.
+test "however long the walk is, a view has at most 40 ants to move" (
+  plan: PaperPlan,
+  slope: LongSlope,
+) {
+  set_time_limit(120s)
+  (on_sheets, rest) = long_picture(plan, slope).cut_text("id=\"unrolled\"")
+  for view in [on_sheets, try rest] { expect 1 <= view.count("class=\"walker\"") <= 40 }
+}
+
+// It also pays for each copy's name, seams and faint ant, however small they are.
+test "a copy of a sheet has more than its face exactly if it's 5 pixels wide" (
+  plan: PaperPlan,
+  slope: LongSlope,
+) {
+  set_time_limit(120s)
+  shapes = select(Picture.read(long_picture(plan, slope)).still(), "#unrolled")
+  faces = select(shapes, ".front") + select(shapes, ".back")
+  expect faces.size == select(shapes, "polyline .trail").size
+  width = faces[0].sheet_point(0.0, 0.0).distance_to(faces[0].sheet_point(1.0, 0.0))
+  details = ["text .name", ".wedge", ".seam", ".ghost"].map(marks => select(shapes, marks).size)
+  if width < 4.999 { expect details.all(count => count == 0) }
+  if width > 5.001 {
+    expect details.all(count => count > 0) and details[0] == faces.size
+  }
 }
