@@ -93,12 +93,17 @@ pub fn Placement.scale(self) -> F64 { @bottom_left.distance_to(@bottom_right) }
 pub const art_size = 100.0
 
 // The SVG transform that takes that square to this place.
-pub fn Placement.transform(self) -> Text {
+pub fn Placement.transform(self) -> Text { "matrix({@axes()} {@top_left})" }
+
+// The same turn, flip and scale, about the origin.
+pub fn Placement.orientation(self) -> Text { "matrix({@axes()} 0 0)" }
+
+fn Placement.axes(self) -> Text {
   columns = [
     @bottom_right.x - @bottom_left.x,
     @bottom_right.y - @bottom_left.y,
     @bottom_left.x - @top_left.x,
     @bottom_left.y - @top_left.y,
   ]
-  "matrix({columns.map(length => number(length / art_size, 5)).join(" ")} {@top_left})"
+  columns.map(length => number(length / art_size, 5)).join(" ")
 }

@@ -155,8 +155,7 @@ fn captions(
       lines.add(text_line(report.near_repeat_sentence(ant, scene.ant), "alert", y + 22.0, 16.0))
     }
 
-    (start, end) = timeline.span(index)
-    shown.push("<g display='none'>{timeline.show_between(start, end)}{lines}</g>\n")
+    shown.push("<g display='none'>{timeline.show_during([timeline.span(index)])}{lines}</g>\n")
     if leg.outcome is :crosses(crossing) {
       news = "{index + 1}. {report.crossing_sentence(scene.paper, leg.end, crossing, width)}"
     }

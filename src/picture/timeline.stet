@@ -45,10 +45,15 @@ fn Timeline.key_time(self, distance: F64) -> F64 {
   (opening_seconds + progress * @walk_seconds()) / @loop_seconds()
 }
 
-// Shows the parent element over this part of the walk. From 0, that includes the opening pause.
-pub fn Timeline.show_between(self, start: F64, end: F64) -> Html {
-  appears = if start > 0.0 { @key_time(start) } else { 0.0 }
-  @animation(switch_display, "none;inline;none", [0.0, appears, @key_time(end)])
+// Shows the parent element over these parts of the walk, which are in order. From 0, that includes
+// the opening pause.
+pub fn Timeline.show_during(self, spans: [(F64, F64)]) -> Html {
+  var key_times: List<F64> = [0.0]
+  for (start, end) in spans {
+    key_times.extend([if start > 0.0 { @key_time(start) } else { 0.0 }, @key_time(end)])
+  }
+
+  @animation(switch_display, "none{";inline;none".repeat(spans.size)}", key_times)
 }
 
 // Hides the parent element until the ant has walked this far.
@@ -58,12 +63,26 @@ pub fn Timeline.show_after(self, distance: F64) -> Html {
 
 const switch_display: Literal = "animate attributeName='display' calcMode='discrete'"
 
-// Moves the parent element from one point to the other, over this part of the walk.
-pub fn Timeline.glide(self, first: Point, last: Point, start: F64, end: F64) -> Html {
+// Moves the parent element through these points, each of which is reached at its distance.
+pub fn Timeline.glide(self, stops: [(F64, Point)]) -> Html {
+  require stops.size > 0
+
+  points = stops.map(stop => stop.1.text())
   @animation(
     "animateTransform attributeName='transform' type='translate'",
-    "{first};{first};{last};{last}",
-    [0.0, @key_time(start), @key_time(end), 1.0],
+    "{points[0]};{points.join(";")};{points[points.size - 1]}",
+    [0.0] + stops.map(stop => @key_time(stop.0)) + [1.0],
+  )
+}
+
+// Gives the parent polygon each outline from its distance on, and the first from the beginning.
+pub fn Timeline.reshape(self, outlines: [(F64, List<Point>)]) -> Html {
+  require outlines.size > 0
+
+  @animation(
+    "animate attributeName='points' calcMode='discrete'",
+    outlines.map(outline => outline.1.map(point => point.text()).join(" ")).join(";"),
+    [0.0] + outlines[1..].map(outline => @key_time(outline.0)),
   )
 }
 

@@ -10,7 +10,7 @@ test "each leg takes time in proportion to its length" {
   timeline = timeline_on_band(ant_at((1, 4), (1, 3), (0, 1)))
   expect [timeline.span(0), timeline.span(1), timeline.span(2)]
     == [(0.0, 0.75), (0.75, 1.75), (1.75, 2.0)]
-  expect timeline.show_between(0.75, 1.75)
+  expect timeline.show_during([(0.75, 1.75)])
     .text()
     .contains("keyTimes='0;0.2857143;0.5306122' dur='9.8s'")
 }

@@ -5,6 +5,7 @@ import /src/square { Side }
 import /src/walk { Ending, Leg }
 import ./geometry { Placement, Point, art_size, number }
 import ./timeline { Timeline }
+import ./walkers { Look, Stint }
 
 // On a sheet with fewer pixels than this, the ant is drawn larger than life, so that it shows.
 const smallest_true_scale = 80.0
@@ -19,14 +20,14 @@ pub type Layout = apart | joined
 pub fn draw(legs: [Leg], placements: [Placement], layout: Layout, timeline: Timeline) -> Html {
   require legs.size > 0, placements.size == legs.size
 
-  var lines = List<Html>(), ants = List<Html>()
+  var lines = List<Html>(), stints = List<Stint>()
   for index, leg in legs {
     lines.push(line(leg, placements[index], timeline, index))
-    ants.push(walking_ant(leg, placements[index], layout, timeline, index))
+    stints.push(stint_on(leg, placements[index], layout, timeline, index))
   }
 
   last = legs.size - 1
-  "{lines}{ants}{resting_ant(legs[last], placements[last], timeline)}"
+  "{lines}{walkers.draw(stints, timeline)}{resting_ant(legs[last], placements[last], timeline)}"
 }
 
 // A faint ant that stays where the walk began, to compare the walking one with.
@@ -72,32 +73,31 @@ fn line(leg: Leg, placement: Placement, timeline: Timeline, index: Size) -> Html
     """
 }
 
-// Each leg has an ant of its own. Where the sheets are apart, it starts early and ends late, cut
-// off at the seams, so that its head comes out of one edge while its tail goes into the other.
-fn walking_ant(
+// Where the sheets are apart, the ant starts early and ends late, cut off at the seams, so that its
+// head comes out of one edge while its tail goes into the other.
+fn stint_on(
   leg: Leg,
   placement: Placement,
   layout: Layout,
   timeline: Timeline,
   index: Size,
-) -> Html {
+) -> Stint {
   size = magnification(placement)
   is_cut = layout is :apart and size == 1.0
   (early, late) = if is_cut { (straddle(leg.start), straddle(leg.end)) } else { (0.0, 0.0) }
   (start, end) = timeline.span(index)
   (appears, vanishes) = (max(start - early, 0.0), min(end + late, timeline.length))
-  (first, last) = (ahead_of(leg.start, appears - start), ahead_of(leg.end, vanishes - end))
-
-  ant: Html = """
-    <g class="walker">{timeline.glide(first, last, appears, vanishes)}
-    <use href="#walking-ant" transform="{pose(leg.start, size)}"/></g>
-    """
-  visible_part = if is_cut { cut_off_at_seams(ant, leg, index) } else { ant }
-  """
-    <g class="{handedness(leg.start)}" display="none" transform="{placement.transform()}">
-    {timeline.show_between(appears, vanishes)}{visible_part}</g>
-
-    """
+  Stint {
+    look: Look {
+      class: handedness(leg.start),
+      transform: "{placement.orientation()} {pose(leg.start, size)}",
+    },
+    appears,
+    vanishes,
+    first: ahead_of(leg.start, appears - start, placement),
+    last: ahead_of(leg.end, vanishes - end, placement),
+    clip: if is_cut { up_to_seams(leg, placement) } else { none },
+  }
 }
 
 // How far an ant on an edge has to walk to get clear of it, which is further at a shallow angle.
@@ -107,24 +107,25 @@ fn straddle(ant: Ant) -> F64 {
   ant_radius / art_size * speed / F64(ant.across(side).pace.abs())
 }
 
-fn ahead_of(ant: Ant, sheets: F64) -> Point {
-  (at, length) = (on_sheet(ant), sheets * art_size)
-  Point { x: at.x + length * angle(ant).cos(), y: at.y - length * angle(ant).sin() }
+fn ahead_of(ant: Ant, sheets: F64, placement: Placement) -> Point {
+  placement.locate(
+    ant.x.at.to_float() + sheets * angle(ant).cos(),
+    ant.y.at.to_float() + sheets * angle(ant).sin(),
+  )
 }
 
-// The clip reaches past each edge that this leg doesn't cross.
-fn cut_off_at_seams(content: Html, leg: Leg, index: Size) -> Html {
-  (x, y) = (-overhang(leg, :left), -overhang(leg, :top))
-  (width, height) = (art_size - x + overhang(leg, :right), art_size - y + overhang(leg, :bottom))
-  """
-    <clipPath id="leg{index}"><rect x="{x}" y="{y}" width="{width}" height="{height}"/></clipPath>
-    <g clip-path="url(#leg{index})">{content}</g>
-    """
+// The sheet's outline, which reaches past each edge that this leg doesn't cross.
+fn up_to_seams(leg: Leg, placement: Placement) -> List<Point> {
+  (left, right) = (-overhang(leg, :left), 1.0 + overhang(leg, :right))
+  (bottom, top) = (-overhang(leg, :bottom), 1.0 + overhang(leg, :top))
+  [(left, top), (right, top), (right, bottom), (left, bottom)].map(
+    ((x, y)) => placement.locate(x, y)
+  )
 }
 
 fn overhang(leg: Leg, side: Side) -> F64 {
   leaves_here = leg.outcome is :crosses(crossing) and crossing.side == side
-  if leaves_here or leg.start.is_on(side) { 0.0 } else { ant_radius }
+  if leaves_here or leg.start.is_on(side) { 0.0 } else { ant_radius / art_size }
 }
 
 // The ant at the end of the last leg that's drawn.

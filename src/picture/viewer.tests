@@ -130,7 +130,8 @@ fn Picture.show(
   for child in element.children { @show(child, time, to_page, marks, edit inside) }
   if tag.get("href") is some(link) { @show(@by_id[link[1..]], time, to_page, marks, edit inside) }
   if tag.get("clip-path") is some(url) {
-    clip = @elements[@elements[@by_id[url[5..url.size - 1]]].children[0]].tag
+    polygon = @elements[@elements[@by_id[url[5..url.size - 1]]].children[0]]
+    clip = if time is some(now) { @animated(polygon, now) } else { polygon.tag }
     inside.retain(shape => covers(clip, to_page, shape.to_page.apply(0.0, 0.0)))
   }
 
@@ -138,10 +139,11 @@ fn Picture.show(
 }
 
 // A shape counts as cut off if its origin is. Only upright sheets have a clip.
-fn covers(rect: Tag, to_page: Matrix, point: Point) -> Bool {
-  sizes = ["x", "y", "width", "height"].map(name => numbers_in(rect.get(name) else "")[0])
-  first = to_page.apply(sizes[0], sizes[1])
-  last = to_page.apply(sizes[0] + sizes[2], sizes[1] + sizes[3])
+fn covers(polygon: Tag, to_page: Matrix, point: Point) -> Bool {
+  corners =
+    numbers_in(polygon.get("points") else "").chunks(2).map(at => to_page.apply(at[0], at[1]))
+  (first, last) = (corners[0], corners[2])
+  expect corners == [first, Point { ..first, x: last.x }, last, Point { ..last, x: first.x }]
   first.x <= point.x <= last.x and first.y <= point.y <= last.y
 }
 
