@@ -73,6 +73,14 @@ share a point are side by side, in order. A view leaves out all of its numbers i
   crossings are less than about 30 pixels apart, as in a corner, or several share a point on a small
   sheet.
 
+In the unrolled view, copies that are less than 5 pixels wide are left blank, with no name, edges or
+faint ant. That takes a walk of well over 100 crossings.
+
+Long walks and large papers still play less smoothly than short ones, since the browser redraws the
+trail and the sheets in every frame. In Chromium without a GPU, on a machine that plays a doughnut's 51
+crossings at 60 frames a second, 251 get about 55 and 499 about 30. A walk of 500 crossings gets about
+24 on a paper of 500 sheets, and 4 on one of 5,000.
+
 ## On real paper
 
     tmp/main examples/tube.txt --mm 200

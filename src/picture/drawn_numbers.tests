@@ -3,7 +3,7 @@ import /src/samples { AntPlan, PaperPlan, every_paper, scene_of, shuffled_paper 
 import /src/scene { Scene }
 import ./geometry { Point }
 import ./page
-import ./viewer { Picture, Shape, is_near, numbers_in, select }
+import ./viewer { Picture, Shape, faces_in, is_near, numbers_in, select }
 
 fn views_of(described: Scene) -> [List<Shape>; 2] {
   shapes = Picture.read(page.draw(described).svg).still()
@@ -115,9 +115,9 @@ fn check_numbers(described: Scene) {
   for view in views_of(described) {
     (discs, points) = (discs_in(view), crossing_points(view))
     if discs.is_empty() {
-      sheet = select(view, ".name")[0]
+      sheet = faces_in(view)[0]
       has_room = select(view, "polyline .route").size - 1 <= 24
-        and gap(sheet.sheet_point(0.0, 0.0), sheet.sheet_point(1.0, 0.0)) >= 80.0
+        and sheet.sheet_width() >= 80.0
         and points.all(point => {
           sharing = points.count(other => gap(point, other) < 0.02)
           sharing <= 2 and points.count(other => gap(point, other) < 30.0 * F64(sharing)) == sharing

@@ -156,14 +156,16 @@ test "each unrolled copy is of the ant's sheet, and shows its back when the ant 
   paper = paper_plan.build()
   shapes = select(still_of(paper, ant), "#unrolled")
   legs = model_walk(paper, ant).legs
-  copies = select(shapes, ".name")
-  expect copies.map(sheet => (sheet.text, sheet.to_page.is_reflection()))
-    == legs.map(leg => (paper.names[leg.start.sheet], leg.start.is_mirrored))
-
   faces = select(shapes, "rect").filter(rect => not rect.marks.has(".panel"))
-  expect faces.map(face => face.to_page) == copies.map(sheet => sheet.to_page)
+  expect faces.map(face => face.to_page.is_reflection()) == legs.map(leg => leg.start.is_mirrored)
   expect faces.map(face => face.attribute("class"))
     == legs.map(leg => if leg.start.is_mirrored { "back" } else { "front" })
+
+  // The smallest copies are blank, which page.tests checks.
+  copies = select(shapes, ".name")
+  if copies.is_empty() and faces[0].sheet_width() <= 5.001 { return }
+  expect copies.map(sheet => sheet.text) == legs.map(leg => paper.names[leg.start.sheet])
+  expect copies.map(sheet => sheet.to_page) == faces.map(face => face.to_page)
 }
 
 fn check_title(paper: Paper, ant: AntPlan) {

@@ -6,7 +6,7 @@ import /src/samples { AntPlan, Gluing, PaperPlan, every_paper, scene_of, shuffle
 import /src/story_model { WalkStory, walk_story }
 import ./geometry { Point }
 import ./page
-import ./viewer { Picture, Shape, is_near, numbers_in, select }
+import ./viewer { Picture, Shape, faces_in, is_near, numbers_in, select }
 
 table View | mark: Str {
   sheets   | "#sheets"
@@ -66,7 +66,7 @@ fn Showing.sight(self, frame: [Shape], view: View) -> Sight {
   sheets = select(shapes, ".name")
   sheet_of_leg = match view {
     :sheets => @walk.legs.map(leg => sheets[leg.start.sheet])
-    :unrolled => sheets
+    :unrolled => faces_in(shapes)
   }
 
   expect sheet_of_leg.size == @walk.legs.size
@@ -118,7 +118,7 @@ fn Sight.check_ant(self, spot: Spot) {
   check_pose(bodies[0], @sheet_of_leg[spot.leg], ant)
 }
 
-// Each copy of the first sheet has a faint ant, as the real one started.
+// Each copy of the first sheet that shows its name has a faint ant, as the real one started.
 fn Sight.check_ghosts(self) {
   home = @walk.legs[0].start
   sheets = select(@shapes, ".name #sheet{home.sheet}")

@@ -24,6 +24,10 @@ pub const panels_top = 126.0
 const shortest_panel = 120.0
 const tallest_panel = 520.0
 
+// On an unrolled copy with fewer pixels than this, the name, the edges and the faint ant can't be
+// made out, and hundreds of them would slow every frame.
+const smallest_detailed_copy = 5.0
+
 const walk_goes_on = "The walk goes on: only its first {most_drawn_crossings} crossings are drawn."
 
 // `stops_short` says that the walk is longer than the part that's drawn.
@@ -118,9 +122,16 @@ fn unrolled_view(
 ) -> Html {
   placements = unrolled.placements(tiles, panel)
   var view = frame(panel, "Unrolled")
+  is_detailed = placements[0].scale() >= smallest_detailed_copy
   for index, leg in legs {
-    view.add(sheets.copy_of(leg.start.sheet, placements[index], tiles[index].is_face_down()))
-    if leg.start.sheet == scene.ant.sheet { view.add(trail.ghost(scene.ant, placements[index])) }
+    (placement, is_face_down) = (placements[index], tiles[index].is_face_down())
+    if not is_detailed {
+      view.add(sheets.blank(placement, is_face_down))
+      continue
+    }
+
+    view.add(sheets.copy_of(leg.start.sheet, placement, is_face_down))
+    if leg.start.sheet == scene.ant.sheet { view.add(trail.ghost(scene.ant, placement)) }
   }
 
   view.add(walk_on(scene.paper, legs, placements, :joined, timeline))

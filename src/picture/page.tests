@@ -1,6 +1,6 @@
 import /src/samples { AntPlan, PaperPlan, ant_at, scene_of }
 import /src/scene { parse }
-import ./viewer { Picture, select }
+import ./viewer { Picture, faces_in, select }
 
 // The text after each `opening`, up to the next `closing`.
 fn pieces_between(svg: Str, opening: Str, closing: Str) -> List<Text> {
@@ -114,9 +114,9 @@ test "a copy of a sheet has more than its face exactly if it's 5 pixels wide" (
 ) {
   set_time_limit(120s)
   shapes = select(Picture.read(long_picture(plan, slope)).still(), "#unrolled")
-  faces = select(shapes, ".front") + select(shapes, ".back")
+  faces = faces_in(shapes)
   expect faces.size == select(shapes, "polyline .trail").size
-  width = faces[0].sheet_point(0.0, 0.0).distance_to(faces[0].sheet_point(1.0, 0.0))
+  width = faces[0].sheet_width()
   details = ["text .name", ".wedge", ".seam", ".ghost"].map(marks => select(shapes, marks).size)
   if width < 4.999 { expect details.all(count => count == 0) }
   if width > 5.001 {

@@ -130,10 +130,16 @@ fn points_forward(edge: Edge, seam: Seam) -> Bool {
 }
 
 pub fn copy_of(sheet: Size, placement: Placement, is_face_down: Bool) -> Html {
-  face = if is_face_down { "back" } else { "front" }
+  face(placement, is_face_down, "<use href=\"#sheet{sheet}\"/>")
+}
+
+pub fn blank(placement: Placement, is_face_down: Bool) -> Html { face(placement, is_face_down, "") }
+
+fn face(placement: Placement, is_face_down: Bool, art: Html) -> Html {
+  class = if is_face_down { "back" } else { "front" }
   """
     <g transform="{placement.transform()}">
-    <rect class="{face}" width="100" height="100"/><use href="#sheet{sheet}"/></g>
+    <rect class="{class}" width="100" height="100"/>{art}</g>
 
     """
 }

@@ -98,6 +98,11 @@ pub fn select(shapes: [Shape], marks: Str) -> List<Shape> {
   shapes.filter(shape => wanted.all(mark => shape.marks.any(has => has == mark)))
 }
 
+// The blank square of each copy of a sheet, in the order that they're drawn.
+pub fn faces_in(view: [Shape]) -> List<Shape> {
+  view.filter(shape => shape.marks.has(".front") or shape.marks.has(".back"))
+}
+
 // What a viewer that doesn't animate shows.
 pub fn Picture.still(self) -> List<Shape> { @frame(none) }
 
@@ -186,7 +191,9 @@ pub fn is_near(first: Point, second: Point) -> Bool {
   (first.x - second.x).hypot(first.y - second.y) < 0.04
 }
 
-// Where a point of a sheet is on the page. The sheet is known by the name that's printed on it.
+// Where a point of a sheet is on the page. The sheet is known by its face, or the name on it.
 pub fn Shape.sheet_point(self, x: F64, y: F64) -> Point {
   @to_page.apply(100.0 * x, 100.0 * (1.0 - y))
 }
+
+pub fn Shape.sheet_width(self) -> F64 { @sheet_point(0.0, 0.0).distance_to(@sheet_point(1.0, 0.0)) }
