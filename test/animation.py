@@ -11,10 +11,12 @@ if not shutil.which("chromium"):
     pathlib.Path(os.environ["SKIP_FILE"]).write_text("there's no chromium")
     sys.exit(0)
 
-# Each is a description, how long its walk lasts at least, and whether the path closes.
+# Each is a description, how long its walk lasts at least, whether the path closes, and whether its
+# crossings are numbered.
 WALKS = [
-    ((pathlib.Path(__file__).parent.parent / "examples" / "klein.txt").read_text(), 18, True),
-    ("sheets A B\nglue A.right B.left\nglue B.right A.left twist\nant B at 1/2 1/5 slope 1/5", 9, False),
+    ((pathlib.Path(__file__).parent.parent / "examples" / "klein.txt").read_text(), 18, True, True),
+    ("sheets A B\nglue A.right B.left\nglue B.right A.left twist\nant B at 1/2 1/5 slope 1/5", 9, False, True),
+    ("sheets A\nglue A.left A.right\nglue A.top A.bottom\nant A at 1/7 1/11 slope 200/299", 91, True, False),
 ]
 
 CHECK = """
@@ -23,11 +25,12 @@ const isShown = node => node == svg
   || getComputedStyle(node).display != "none" && isShown(node.parentNode);
 const gap = (a, b) => Math.hypot(a.x - b.x, a.y - b.y);
 const problems = [];
+const loop = parseFloat(svg.querySelector("[keyTimes]").getAttribute("dur"));
 svg.pauseAnimations();
 for (const view of ["#sheets", "#unrolled"]) {
   let lastTip = new DOMPoint();
-  for (let time = 1.1; time < seconds; time += 0.2) {
-    svg.setCurrentTime(time);
+  for (let step = 0, time = 1.1; time < seconds; step++, time += 0.2) {
+    svg.setCurrentTime(time + step % 2 * loop);  // Every other moment is in the second loop.
     const line = [...svg.querySelectorAll(`${view} .trail`)]
       .findLast(each => gap(each.animatedPoints[0], each.animatedPoints[1]) > 0);
     const tip = line.animatedPoints[1].matrixTransform(line.getScreenCTM());
@@ -58,10 +61,10 @@ const rings = all(".closed, .stopped");
 check(rings.length == 2 && rings.every(ring => isDashed(ring) != closes), "the ring is wrong");
 
 // With real fonts, each number is inside its badge, and each badge is clear of the labels.
-svg.setCurrentTime(0.999 * parseFloat(svg.querySelector("[keyTimes]").getAttribute("dur")));
+svg.setCurrentTime(0.999 * loop);
 const box = node => node.getBoundingClientRect();
 const meet = (a, b) => a.left < b.right && b.left < a.right && a.top < b.bottom && b.top < a.bottom;
-check(all("#sheets .badge").length > 0 && all(".badge").every(isShown), "numbers are missing");
+check(all("#sheets .badge").length > 0 == numbered && all(".badge").every(isShown), "numbers are wrong");
 for (const badge of all(".badge")) {
   const disc = box(badge.querySelector("circle"));
   check(box(badge.querySelector("text")).width < disc.width, "a number is wider than its badge");
@@ -76,12 +79,12 @@ check(sample("mirrored: leaf on its right").getCTM().d < 0, "the legend's mirror
 document.body.textContent = `${problems.length} problems. ${problems.join(", ")}`;
 """
 
-for description, seconds, closes in WALKS:
+for description, seconds, closes, numbered in WALKS:
     command = [os.environ["PROGRAM"], "-", "-o", "walk.svg"]
     subprocess.run(command, input=description.encode(), check=True, capture_output=True)
     svg = pathlib.Path("walk.svg").read_text("utf-8")
     page = pathlib.Path("page.html").absolute()
-    script = f"const seconds = {seconds}, closes = {str(closes).lower()};"
+    script = f"const seconds = {seconds}, closes = {str(closes).lower()}, numbered = {str(numbered).lower()};"
     script += f"onload = () => setTimeout(() => {{ {CHECK} }})"  # An SVG's clock starts after onload.
     page.write_text(f"<meta charset=utf-8><body>{svg}<script>{script}</script>", "utf-8")
     browser = ["chromium", "--headless", "--no-sandbox", "--user-data-dir=profile", "--dump-dom"]
