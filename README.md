@@ -74,7 +74,7 @@ share a point are side by side, in order. A view leaves out all of its numbers i
   sheet.
 
 In the unrolled view, copies that are less than 5 pixels wide are left blank, with no name, edges or
-faint ant. That takes a walk of well over 100 crossings.
+faint ant. That takes a walk of more than 80 crossings.
 
 Long walks and large papers still play less smoothly than short ones, since the browser redraws the
 trail and the sheets in every frame. In Chromium without a GPU, on a machine that plays a doughnut's 51
@@ -169,7 +169,8 @@ Proved, for every paper and every ant:
   the width.
 - **The description.** No text makes the parser crash, and an ant that it accepts starts unmirrored,
   inside one of the sheets. That a good description is accepted, and gives the paper and the ant that
-  were written, is only tested.
+  were written, is only tested. A whole number is read exactly if it's within 2^63 - 1 of zero, and a
+  larger one is never taken for a badly written one. The message that follows is only tested.
 - **Files.** Before a file is replaced, it has been read and found to be empty or to begin with `<svg`,
   and a check has found no description in it. That check is only tested, and so is telling a file that
   would be replaced from a stream or a new name. What another program writes there between the check
@@ -185,12 +186,17 @@ Tested:
   both views the ant, its trail, the numbers, the captions and the last ring match the models. One
   that stops short says so, and has no ring.
 - Each number is beside its crossing, in order, and covers no other number, arrow or label.
-- Chromium plays two walks, and checks that dashes and colors mean what the legend says, and that
+- Chromium plays three walks, and checks that dashes and colors mean what the legend says, and that
   with real fonts the numbers miss the labels.
+- In Chromium, a frame of 499 crossings takes the page's thread at most 6 times the work of one of 51.
+  The frame rates above were measured by hand.
 - A survey's listing is compared, line for line, with the models' up to N = 5. At N = 50, one row in
   43 is compared with the story that its slope gets alone.
 - The map is read back, and its marks, rings, labels and counts match the models. Chromium checks that
   marks don't overlap and can be pointed at, and that labels cover nothing.
+- Generated descriptions mean the same, with the same line numbers, in any mix of the spaces and line
+  endings. Each character that takes no room is tried at every position of a description.
+- `-o` is tried on generated files, and through links, pipes and redirected streams.
 - The messages for mistakes, and the exit codes.
 
 Indexes and overflow are checked at run time wherever they aren't proved safe. Working out one leg is
