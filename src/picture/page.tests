@@ -123,3 +123,9 @@ test "a copy of a sheet has more than its face exactly if it's 5 pixels wide" (
     expect details.all(count => count > 0) and details[0] == faces.size
   }
 }
+
+test "an ant whose first leg is too short for a float is still shown once in each view" {
+  nearly_one = "999999999999999999/1000000000000000000"
+  svg = draw(parse("sheets A\nglue A.top A.bottom\nant A at 1/2 {nearly_one} slope 1/0")).svg
+  expect select(Picture.read(svg).frame(0.3), ".walker #body g").size == 2
+}
