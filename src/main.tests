@@ -10,6 +10,21 @@ fn with_tool(steps: fn()) {
   scenarios.run(main, autostart: false, files: [("band", band)], steps)
 }
 
+// Checks all that a command prints. Its arguments name the description as paper.txt or as `-`, and
+// any picture as paper.svg, which is returned.
+fn check_output(description: Str, arguments: Str, expected: Str) -> Text? {
+  var svg: Text? = none
+  with_tool(() => {
+    write_file("paper.txt", description)
+    input = if arguments.contains("paper.txt") { "" } else { description }
+    expect run_command(arguments, input: input) == CommandResult { stdout: expected }
+    svg = read_file("paper.svg")
+  })
+
+  expect (svg is not none) == arguments.contains("-o paper.svg")
+  svg
+}
+
 test "a walk around a one-sided band" with scenarios {
   story = """
     The paper is a one-sided band (Möbius strip).
@@ -23,14 +38,13 @@ test "a walk around a one-sided band" with scenarios {
     It crossed 2 seams, 2 with a twist. That's even, so it isn't mirrored.
 
     """
-  with_tool(() => {
-    expect run_command("band") == CommandResult { stdout: story }
-  })
+  _ = check_output(band, "paper.txt", story)
 }
 
 test "a mirrored ant stays mirrored over a plain seam, and passes its starting point"
     with scenarios {
-  input = "sheets A B\nglue A.right B.left\nglue B.right A.left twist\nant B at 1/3 1/2 slope 0"
+  description =
+    "sheets A B\nglue A.right B.left\nglue B.right A.left twist\nant B at 1/3 1/2 slope 0"
   story = """
     The paper is a one-sided band (Möbius strip).
     It is one-sided, with 1 rim and Euler characteristic 0 (4 vertices - 6 edges + 2 faces).
@@ -46,13 +60,11 @@ test "a mirrored ant stays mirrored over a plain seam, and passes its starting p
     It crossed 4 seams, 2 with a twist. That's even, so it isn't mirrored.
 
     """
-  with_tool(() => {
-    expect run_command("-", input: input) == CommandResult { stdout: story }
-  })
+  _ = check_output(description, "-", story)
 }
 
 test "a stop at a free edge, on one of two pieces" with scenarios {
-  input = "sheets A B\nglue B.right B.left twist\nant B at 1/2 1/2 slope 1/2"
+  description = "sheets A B\nglue B.right B.left twist\nant B at 1/2 1/2 slope 1/2"
   story = """
     The piece with sheet A is a disc.
     It is two-sided, with 1 rim and Euler characteristic 1 (4 vertices - 4 edges + 1 face).
@@ -66,9 +78,7 @@ test "a stop at a free edge, on one of two pieces" with scenarios {
     It crossed 1 seam, 1 with a twist. That's odd, so it's mirrored.
 
     """
-  with_tool(() => {
-    expect run_command("-", input: input) == CommandResult { stdout: story }
-  })
+  _ = check_output(description, "-", story)
 }
 
 test "a stop at a corner" with scenarios {
@@ -113,7 +123,7 @@ test "a message counts each kind of line ending once" with scenarios {
 }
 
 test "pasted spaces only part the words, and don't become sheets" with scenarios {
-  input = "sheets A B \u{a0}# two sheets, and \u{200b} in a comment\n\u{a0}\n"
+  description = "sheets A B \u{a0}# two sheets, and \u{200b} in a comment\n\u{a0}\n"
     + "glue\u{a0}A.right\u{2003}B.left\n\u{3000}glue B.right A.left twist\u{a0}\n"
     + "ant A at 1/2\u{202f}1/3 slope 1/9\n"
   story = """
@@ -132,9 +142,7 @@ test "pasted spaces only part the words, and don't become sheets" with scenarios
     It crossed 6 seams, 3 with a twist. That's odd, so it's mirrored.
 
     """
-  with_tool(() => {
-    expect run_command("-", input: input) == CommandResult { stdout: story }
-  })
+  _ = check_output(description, "-", story)
 }
 
 test "a zero-width space is refused, and doesn't become a sheet" with scenarios {
@@ -404,14 +412,6 @@ test "a long walk's picture doesn't overwrite its description either" with scena
   })
 }
 
-fn check_story_with_picture(description: Str, story: Str) {
-  with_tool(() => {
-    write_file("paper.txt", description)
-    expect run_command("paper.txt -o paper.svg") == CommandResult { stdout: story }
-    expect read_file("paper.svg") is some(svg) and not svg.contains(goes_on)
-  })
-}
-
 const band_example: Str = embed "../examples/band.txt"
 
 test "the story of examples/band.txt" with scenarios {
@@ -428,7 +428,8 @@ test "the story of examples/band.txt" with scenarios {
     It crossed 2 seams, 2 with a twist. That's even, so it isn't mirrored.
 
     """
-  check_story_with_picture(band_example, story)
+  svg = try check_output(band_example, "paper.txt -o paper.svg", story)
+  expect not svg.contains(goes_on)
 }
 
 const cube_example: Str = embed "../examples/cube.txt"
@@ -450,7 +451,8 @@ test "the story of examples/cube.txt" with scenarios {
     It crossed 6 seams, 0 with a twist. That's even, so it isn't mirrored.
 
     """
-  check_story_with_picture(cube_example, story)
+  svg = try check_output(cube_example, "paper.txt -o paper.svg", story)
+  expect not svg.contains(goes_on)
 }
 
 test "the story of a walk with four crossings on one point" with scenarios {
@@ -478,16 +480,11 @@ test "the story of a walk with four crossings on one point" with scenarios {
     It crossed 6 seams, 2 with a twist. That's even, so it isn't mirrored.
 
     """
-  check_story_with_picture(description, story)
+  svg = try check_output(description, "paper.txt -o paper.svg", story)
+  expect not svg.contains(goes_on)
 }
 
-fn check_survey(description: Str, arguments: Str, listing: Str, marks: Int? = none) {
-  with_tool(() => {
-    write_file("paper.txt", description)
-    expect run_command(arguments, input: description) == CommandResult { stdout: listing }
-    expect read_file("map.svg").map(svg => svg.count("class=\"mark\"")) == marks
-  })
-}
+fn count_marks(map: Str) -> Int { map.count("class=\"mark\"") }
 
 const klein_example: Str = embed "../examples/klein.txt"
 
@@ -534,7 +531,8 @@ test "a survey of examples/klein.txt" with scenarios {
     The shortest closed path has length 1, with slopes 1/0, -1/0.
 
     """
-  check_survey(klein_example, "paper.txt --survey 3 -o map.svg", listing, marks: 32)
+  svg = try check_output(klein_example, "paper.txt --survey 3 -o paper.svg", listing)
+  expect count_marks(svg) == 32
 }
 
 test "a survey of a band, whose ant has no slope" with scenarios {
@@ -565,7 +563,7 @@ test "a survey of a band, whose ant has no slope" with scenarios {
     The shortest closed path has length 2, with slopes 0/1, 0/-1.
 
     """
-  check_survey(description, "- --survey 2", listing)
+  _ = check_output(description, "- --survey 2", listing)
 }
 
 test "a survey of a projective plane" with scenarios {
@@ -596,7 +594,7 @@ test "a survey of a projective plane" with scenarios {
     The shortest closed path has length 2, with slopes 0/1, 1/0, 0/-1, -1/0.
 
     """
-  check_survey(description, "--survey 2 paper.txt", listing)
+  _ = check_output(description, "--survey 2 paper.txt", listing)
 }
 
 test "a survey of examples/cube.txt" with scenarios {
@@ -658,7 +656,8 @@ test "a survey of examples/cube.txt" with scenarios {
     The shortest closed path has length 4, with slopes 0/1, 1/0, 0/-1, -1/0.
 
     """
-  check_survey(cube_example, "paper.txt --survey 4 -o map.svg", listing, marks: 48)
+  svg = try check_output(cube_example, "paper.txt --survey 4 -o paper.svg", listing)
+  expect count_marks(svg) == 48
 }
 
 const strip = """
@@ -691,7 +690,7 @@ test "a survey whose lengths don't fit in 64 bits" with scenarios {
     No path closes.
 
     """
-  check_survey(strip, "paper.txt --survey 1", listing)
+  _ = check_output(strip, "paper.txt --survey 1", listing)
 }
 
 test "a survey is refused whole if one of its slopes is too large" with scenarios {
@@ -744,18 +743,12 @@ test "whatever fails, there's a whole map or none" with scenarios {
   with_tool(() => check_all_or_nothing("band --survey 1 -o map.svg"))
 }
 
-// If a picture is saved, it has each of the story's sentences about the ant.
-fn check_millimeters(description: Str, arguments: Str, story: Str) {
-  with_tool(() => {
-    write_file("paper.txt", description)
-    expect run_command(arguments, input: description) == CommandResult { stdout: story }
-    if not arguments.contains("-o") { return }
-
-    svg = (read_file("paper.svg") else panic("no picture was saved")).replace("&#39;", "'")
-    for line in story.lines()[4..] {
-      if not line.is_empty() { expect svg.contains(">{line.trim()}</text>") }
-    }
-  })
+// The picture has each of the story's sentences about the ant.
+fn check_captions(svg: Str, story: Str) {
+  unescaped = svg.replace("&#39;", "'")
+  for line in story.lines()[4..] {
+    if not line.is_empty() { expect unescaped.contains(">{line.trim()}</text>") }
+  }
 }
 
 test "a band in millimeters" with scenarios {
@@ -774,7 +767,7 @@ test "a band in millimeters" with scenarios {
     It crossed 2 seams, 2 with a twist. That's even, so it isn't mirrored.
 
     """
-  check_millimeters(description, "paper.txt --mm 200", story)
+  _ = check_output(description, "paper.txt --mm 200", story)
 }
 
 test "examples/klein.txt in millimeters, with its picture" with scenarios {
@@ -800,7 +793,8 @@ test "examples/klein.txt in millimeters, with its picture" with scenarios {
     It crossed 10 seams, 6 with a twist. That's even, so it isn't mirrored.
 
     """
-  check_millimeters(klein_example, "paper.txt --mm 120 -o paper.svg", story)
+  svg = try check_output(klein_example, "paper.txt --mm 120 -o paper.svg", story)
+  check_captions(svg, story)
 }
 
 test "a stop at a free edge, in millimeters and tenths" with scenarios {
@@ -819,7 +813,7 @@ test "a stop at a free edge, in millimeters and tenths" with scenarios {
     It crossed 3 seams, 0 with a twist. That's even, so it isn't mirrored.
 
     """
-  check_millimeters(description, "paper.txt --mm 200", story)
+  _ = check_output(description, "paper.txt --mm 200", story)
 }
 
 test "examples/cube.txt in millimeters, with its picture" with scenarios {
@@ -840,7 +834,8 @@ test "examples/cube.txt in millimeters, with its picture" with scenarios {
     It crossed 6 seams, 0 with a twist. That's even, so it isn't mirrored.
 
     """
-  check_millimeters(cube_example, "paper.txt --mm 70 -o paper.svg", story)
+  svg = try check_output(cube_example, "paper.txt --mm 70 -o paper.svg", story)
+  check_captions(svg, story)
 }
 
 test "a stop at a corner of a sheet that's 2 mm wide" with scenarios {
@@ -857,7 +852,7 @@ test "a stop at a corner of a sheet that's 2 mm wide" with scenarios {
     It crossed 1 seam, 0 with a twist. That's even, so it isn't mirrored.
 
     """
-  check_millimeters(description, "- --mm 2", story)
+  _ = check_output(description, "- --mm 2", story)
 }
 
 test "places between two tenths of a millimeter aren't rounded, on the widest sheet"
@@ -875,7 +870,8 @@ test "places between two tenths of a millimeter aren't rounded, on the widest sh
     It crossed 2 seams, 2 with a twist. That's even, so it isn't mirrored.
 
     """
-  check_millimeters(band, "--mm 1000 paper.txt -o paper.svg", story)
+  svg = try check_output(band, "--mm 1000 paper.txt -o paper.svg", story)
+  check_captions(svg, story)
 }
 
 test "any other width than 1 to 1000 is refused, with that range" with scenarios {
