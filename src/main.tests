@@ -1,12 +1,9 @@
 // These tests run the real main on a simulated machine.
-import server/scenarios {
-  CommandResult, check_all_or_nothing, read_file, read_file_bytes, run_command, write_file,
-}
-import ./samples { LineEnding, SpacePick, space }
+import server/scenarios { CommandResult, read_file, run_command, write_file }
 
-const band = "sheets A\nglue A.right A.left twist\nant A at 1/2 1/3 slope 0\n"
+pub const band = "sheets A\nglue A.right A.left twist\nant A at 1/2 1/3 slope 0\n"
 
-fn with_tool(steps: fn()) {
+pub fn with_tool(steps: fn()) {
   scenarios.run(main, autostart: false, files: [("band", band)], steps)
 }
 
@@ -180,179 +177,7 @@ test "each exit code" with scenarios {
   })
 }
 
-test "the picture is saved, and the same story is printed" with scenarios {
-  with_tool(() => {
-    expect run_command("band -o band.svg") == run_command("band")
-    expect (try read_file("band.svg")).contains("<title>The paper is a one-sided band")
-    expect run_command("band -o nowhere/band.svg").exit_code == 2
-  })
-}
-
-test "the picture never overwrites the description" with scenarios {
-  with_tool(() => {
-    expect run_command("band -o ./band")
-      == CommandResult { exit_code: 2, stderr: "ant: the picture would overwrite a description\n" }
-
-    expect read_file("band") == band
-  })
-}
-
-test "nor does it when the description comes through a pipe" with scenarios {
-  with_tool(() => {
-    expect run_command("- -o band", input: band)
-      == CommandResult { exit_code: 2, stderr: "ant: the picture would overwrite a description\n" }
-
-    expect read_file("band") == band
-  })
-}
-
-test "nor when the pipe has changed the description, as sed would" with scenarios {
-  with_tool(() => {
-    expect run_command("- -o band", input: band.replace("slope 0", "slope 2")).exit_code == 2
-    expect read_file("band") == band
-  })
-}
-
-type Statement = sheets | glue | ant
-type Padding = plain | indented(SpacePick) | commented | windows
-
-// A file of the teacher's, which has at least one line of a description among any other bytes.
-data Draft {
-  before: List<u8>?,
-  statement: Statement,
-  padding: Padding,
-  ending: LineEnding,
-  after: List<u8>?,
-}
-
-fn Draft.contents(self) -> List<u8> {
-  words = match @statement {
-    :sheets => "sheets B C"
-    :glue => "glue B.top C.left"
-    :ant => "ant B at 1/2 1/2 slope 1"
-  }
-
-  var contents = List<u8>()
-  if @before is some(bytes) {
-    contents = concat([bytes, @ending.characters])
-  } else if @padding is :windows {
-    contents.extend("\u{feff}")
-  }
-
-  contents.extend(match @padding {
-    :plain => "{words}"
-    :indented(pick) => " {space(pick)}{words.replace(" ", space(pick))}"
-    :commented => "{words}# to do"
-    :windows => "{words}\r"
-  })
-
-  if @after is some(bytes) { contents.append(concat([@ending.characters, bytes])) }
-  contents
-}
-
-test "no description or part of one is overwritten, whichever one is being drawn" (
-  draft: Draft,
-  is_piped: Bool,
-) with scenarios {
-  with_tool(() => {
-    write_file("draft", draft.contents())
-    command = if is_piped { "- -o draft" } else { "band -o draft" }
-    expect run_command(command, input: band)
-      == CommandResult { exit_code: 2, stderr: "ant: the picture would overwrite a description\n" }
-    expect read_file_bytes("draft") == draft.contents()
-  })
-}
-
-test "nor is one whose lines end in a lone CR" with scenarios {
-  tube = "# My tube\rsheets A\rglue A.right A.left\rant A at 1/2 1/3 slope 0\r"
-  with_tool(() => {
-    write_file("tube.txt", tube)
-    expect run_command("band --survey 1 -o tube.txt")
-      == CommandResult { exit_code: 2, stderr: "ant: the picture would overwrite a description\n" }
-    expect read_file("tube.txt") == tube
-  })
-}
-
-const not_a_picture = "ant: the picture would overwrite a file that isn't a picture\n"
-
-test "a lesson plan isn't replaced by a picture or a map" with scenarios {
-  plan = "Lesson plan for Monday\nCut out the bands first.\n"
-  with_tool(() => {
-    write_file("plan.txt", plan)
-    expect run_command("band {each("", "--survey 1")} -o plan.txt")
-      == CommandResult { exit_code: 2, stderr: not_a_picture }
-    expect read_file("plan.txt") == plan
-  })
-}
-
-// A picture's first bytes, and some that come close.
-table Opening   | bytes: Str {
-  nothing       | ""
-  picture       | "<svg"
-  cut_short     | "<sv"
-  capitals      | "<SVG"
-  after_a_space | " <svg"
-  second_line   | "\n<svg"
-  after_a_mark  | "\u{feff}<svg"
-  xml           | "<?xml version='1.0'?><svg"
-}
-
-// Files that have a description's line are left to the tests around this one.
-fn check_saving_over(contents: [u8], command: Str) {
-  if ["sheets", "glue", "ant"].any(word => contents.contains(word)) { return }
-
-  with_tool(() => {
-    write_file("old", contents)
-    ran = run_command("{command} -o old")
-    if contents.is_empty() or contents.starts_with("<svg") {
-      expect ran == run_command("{command} -o new") and ran.exit_code == 0
-      expect read_file("old") == read_file("new")
-    } else {
-      expect ran == CommandResult { exit_code: 2, stderr: not_a_picture }
-      expect read_file_bytes("old") == copy contents
-    }
-  })
-}
-
-test "a file is replaced exactly if it's empty or begins as a picture does" (
-  opening: Opening,
-  rest: List<u8>,
-  is_map: Bool,
-) with scenarios {
-  check_saving_over(concat([opening.bytes, rest]), if is_map { "band --survey 1" } else { "band" })
-}
-
-test "that goes for each opening, alone or in a file of the description's size or more"
-    with scenarios {
-  opening = each(Opening.all).bytes
-  contents = opening.pad_end(each(0, band.size, 9999), 'x')
-  check_saving_over(contents, each("band", "band --survey 1"))
-}
-
-test "a description isn't replaced, even if it begins as a picture does" with scenarios {
-  with_tool(() => {
-    write_file("notes", "<svg>\n{band}")
-    expect run_command("band {each("", "--survey 1")} -o notes")
-      == CommandResult { exit_code: 2, stderr: "ant: the picture would overwrite a description\n" }
-    expect read_file("notes") == "<svg>\n{band}"
-  })
-}
-
-test "an earlier picture is replaced, even if its sheets are named like a description's lines"
-    with scenarios {
-  input = "sheets sheets glue ant\nglue ant.right glue.left\nant ant at 1/2 1/3 slope 0"
-  with_tool(() => {
-    expect run_command("- -o old.svg", input: input).exit_code == 0
-    expect run_command("band -o old.svg").exit_code == 0
-    expect (try read_file("old.svg")).contains("one-sided band")
-  })
-}
-
-test "whatever fails, there's a whole picture or none" with scenarios {
-  with_tool(() => check_all_or_nothing("band -o band.svg"))
-}
-
-const doughnut = "sheets A\nglue A.left A.right\nglue A.top A.bottom\nant A at 1/2 1/7 slope"
+pub const doughnut = "sheets A\nglue A.left A.right\nglue A.top A.bottom\nant A at 1/2 1/7 slope"
 const goes_on = "The walk goes on: only its first 500 crossings are drawn."
 const notice = "ant: the picture shows only the first 500 crossings\n"
 
@@ -399,16 +224,6 @@ test "the picture stops short, and the command says so, exactly past 500 crossin
     expect svg.contains(">500. It leaves") and not svg.contains(">501. It leaves")
     expect svg.contains(goes_on) == (crossings > 500)
     for words in [ending, "It crossed"] { expect svg.contains(words) == (crossings == 500) }
-  })
-}
-
-test "a long walk's picture doesn't overwrite its description either" with scenarios {
-  input = "{doughnut} 100001/100000\n"
-  with_tool(() => {
-    write_file("long.txt", input)
-    expect run_command("long.txt -o long.txt")
-      == CommandResult { exit_code: 2, stderr: "ant: the picture would overwrite a description\n" }
-    expect read_file("long.txt") == input
   })
 }
 
@@ -717,30 +532,6 @@ test "other mistakes on a survey's command line keep their own messages" with sc
     expect run_command("band -survey 3").stderr.contains("needs two dashes")
     expect run_command("band --survey 3 --fold").stderr.contains("unknown option")
   })
-}
-
-test "a map never overwrites a description, even one that has no slope" with scenarios {
-  description = "sheets A\nglue A.right A.left twist\nant A at 1/3 1/2\n"
-  with_tool(() => {
-    write_file("band.txt", description)
-    expect run_command("{each("band.txt", "-", "band")} --survey 1 -o band.txt", input: description)
-      == CommandResult { exit_code: 2, stderr: "ant: the picture would overwrite a description\n" }
-    expect read_file("band.txt") == description
-  })
-}
-
-test "an earlier map is replaced, even if its sheets are named like a description's lines"
-    with scenarios {
-  with_tool(() => {
-    input = "sheets sheets glue ant\nant ant at 1/2 1/3"
-    expect run_command("- --survey 2 -o old.svg", input: input).exit_code == 0
-    expect run_command("band --survey 2 -o old.svg").exit_code == 0
-    expect (try read_file("old.svg")).contains("one-sided band")
-  })
-}
-
-test "whatever fails, there's a whole map or none" with scenarios {
-  with_tool(() => check_all_or_nothing("band --survey 1 -o map.svg"))
 }
 
 // The picture has each of the story's sentences about the ant.
