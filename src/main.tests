@@ -78,6 +78,13 @@ test "other mistakes beside a width keep their own messages" with scenarios {
   })
 }
 
+test "a wrong number is reported before --mm and --survey are refused together" with scenarios {
+  message = "ant: --mm takes a whole number from 1 to 1000 (see --help)\n"
+  with_tool(() => {
+    expect run_command("band --survey 2 --mm 0") == CommandResult { exit_code: 2, stderr: message }
+  })
+}
+
 test "a width is refused with a survey, and nothing is printed or saved" with scenarios {
   options = each("--mm 200 --survey 2", "--survey 2 --mm 200")
   message = "ant: --mm is for one walk, and can't be used with --survey (see --help)\n"

@@ -63,7 +63,8 @@ test "a description whose lines end in a lone CR is never overwritten" with scen
 }
 
 test "a description is never overwritten, even if it begins as a picture does" with scenarios {
-  check_refusal("band {each("", "--survey 1")} -o old", "<svg>\n{band}", a_description)
+  notes = "<svg>\n{each(band, "glue A.top A.bottom\n")}"
+  check_refusal("band {each("", "--survey 1")} -o old", notes, a_description)
 }
 
 type Keyword = sheets | glue | ant

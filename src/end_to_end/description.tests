@@ -77,3 +77,21 @@ test "a huge slope or place is refused as too large, in a survey too" with scena
       == CommandResult { exit_code: 1, stderr: "ant: line 3: {message}\n" }
   })
 }
+
+test "a missing or wrong slope is explained, with its line" with scenarios {
+  (arguments, slope, message) = each(
+    ("-", "", "can't read the ant. Write a line like: ant A at 1/2 1/3 slope 2"),
+    ("- --survey 1", " slope 0/0", "a slope of 0/0 doesn't point anywhere"),
+    (
+      "-",
+      " slope 99999999999999999999/x",
+      "'99999999999999999999/x' isn't a slope. Write a whole number such as 2, or rise/run such as -2/3",
+    ),
+  )
+
+  input = "sheets A\nglue A.right A.left\nant A at 1/2 1/3{slope}\n"
+  with_tool(() => {
+    expect run_command(arguments, input: input)
+      == CommandResult { exit_code: 1, stderr: "ant: line 3: {message}\n" }
+  })
+}

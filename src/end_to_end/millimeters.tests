@@ -114,6 +114,26 @@ test "a stop at a corner of a sheet that's 2 mm wide" with scenarios {
   _ = check_output(description, "- --mm 2", story)
 }
 
+test "a walk in millimeters on one of two pieces, whose ant's line comes first" with scenarios {
+  description = "ant B at 2/6 1/3 slope 0/2\nglue B.right B.top\nsheets A\nsheets B\n"
+  story = """
+    The piece with sheet A is a disc.
+    It is two-sided, with 1 rim and Euler characteristic 1 (4 vertices - 4 edges + 1 face).
+    The piece with sheet B is a disc.
+    It is two-sided, with 1 rim and Euler characteristic 1 (3 vertices - 3 edges + 1 face).
+
+    Each sheet is 200 mm wide.
+    The ant starts on B at (66 2/3 mm, 66 2/3 mm), with slope 0/2.
+    1. It leaves B.right at 66 2/3 mm and reappears on B.top at 66 2/3 mm, with slope -2/0.
+       It passes its starting point, but heading another way, so the path hasn't closed yet.
+
+    The ant stops on B.bottom at 66 2/3 mm: that edge is free, with nothing glued to it.
+    It crossed 1 seam, 0 with a twist. That's even, so it isn't mirrored.
+
+    """
+  _ = check_output(description, "- --mm 200", story)
+}
+
 test "places between two tenths of a millimeter aren't rounded, on the widest sheet"
     with scenarios {
   story = """

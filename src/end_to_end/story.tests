@@ -1,5 +1,5 @@
 // The story of one walk, and whether its picture stops short.
-import server/scenarios { CommandResult, read_file, run_command }
+import server/scenarios { CommandResult, read_file, run_command, write_file }
 import /src/main { band, band_example, check_output, cube_example, doughnut, with_tool }
 
 const goes_on = "The walk goes on: only its first 500 crossings are drawn."
@@ -107,6 +107,30 @@ test "the story of examples/cube.txt" with scenarios {
     """
   svg = try check_output(cube_example, "paper.txt -o paper.svg", story)
   expect not svg.contains(goes_on)
+}
+
+const corner_example: Str = embed "../../examples/corner.txt"
+
+test "the story of examples/corner.txt, whose picture replaces an empty file" with scenarios {
+  story = """
+    The paper is a doughnut of 2 holes.
+    It is two-sided, with no rim and Euler characteristic -2 (1 vertex - 6 edges + 3 faces).
+
+    The ant starts on A at (1/3, 1/2), with slope 9/16.
+    1. It leaves A.right at 7/8 and reappears on B.left at 7/8, with slope 9/16.
+    2. It leaves B.top at 2/9 and reappears on B.bottom at 2/9, with slope 9/16.
+    3. It leaves B.right at 7/16 and reappears on A.left at 7/16, with slope 9/16.
+
+    The ant stops at the top right corner of A, where 1080° of paper meet: it has hit two edges at once, so there's no single seam to cross.
+    It crossed 3 seams, 0 with a twist. That's even, so it isn't mirrored.
+
+    """
+  with_tool(() => {
+    write_file("corner.txt", corner_example)
+    write_file("corner.svg", "")
+    expect run_command("corner.txt -o corner.svg") == CommandResult { stdout: story }
+    expect (try read_file("corner.svg")).contains("<title>The paper is a doughnut of 2 holes")
+  })
 }
 
 test "the story of a walk with four crossings on one point" with scenarios {
