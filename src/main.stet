@@ -1,12 +1,12 @@
-// The command line. This is the only module that touches files or prints.
+// The command line. Only this module and saving.stet touch files or print.
 import cli
-import file_details
 import io
 import system
 import ./picture/map
 import ./picture/page
 import ./report
 import ./ruler { Width }
+import ./saving { WouldOverwrite, save_picture }
 import ./scene { SceneError }
 import ./survey/listing
 import ./survey/slopes { Reach }
@@ -28,51 +28,6 @@ data Options {
 
 Options is cli.Cli {
   description as "DESCRIPTION", out as "-o --out FILE", survey as "--survey N", mm as "--mm N"
-}
-
-table WouldOverwrite | what: LogLine {
-  description        | "a description"
-  other_file         | "a file that isn't a picture"
-}
-
-// This goes by what the file holds, since a pipe doesn't say which files it came from, and may have
-// changed or joined them on the way, as in `sed … FILE | ant - -o FILE`.
-fn holds_description(path: Path) -> Bool {
-  stat = io.stat(path) else return false
-  if stat.kind is not :file { return false }
-
-  var reader = io.reader(path)
-  while reader.read_line() is some(line) {
-    if scene.has_description_line(line.utf8_lossy()) { return true }
-  }
-
-  false
-}
-
-// Saving replaces a regular file, unless it's reached by a link that stands for standard output or
-// standard error, as /dev/stdout does. `io.is_same_file` can't tell that from `-o FILE >> FILE`.
-fn saving_replaces(path: Path) -> Bool {
-  if io.stat(path)?.kind != :file { return false }
-  is_link = file_details.metadata(path, follow: false)?.kind == :link
-  not is_link or Disk.save_target(path) is :other(_)
-}
-
-fn is_empty_or_picture(path: Path) -> Bool {
-  claim never uses files except [files.read]
-  claim every contents: List<u8> {
-    if succeeds and io.holds(path.display(), contents) {
-      result == (contents.is_empty() or contents.starts_with("<svg"))
-    }
-  }
-
-  var reader = io.reader(path)
-  reader.fill("<svg".size) == 0 or reader.buffered().starts_with("<svg")
-}
-
-fn save_picture(path: Path, svg: Str) {
-  if holds_description(path) { fail WouldOverwrite.description }
-  if saving_replaces(path) and not is_empty_or_picture(path) { fail WouldOverwrite.other_file }
-  io.save_or_print(path, add => add(svg))
 }
 
 fn run(options: Options) {
@@ -115,19 +70,10 @@ fn run_survey(text: Str, reach: Reach, out: Path?) {
   io.with_stdout(add => listing.tell(survey, line => add("{line}\n")))
 }
 
-// A file is only ever written after it was seen not to hold a description.
+// `save_picture` is the only way to write a file, and comes after the description was accepted.
 claim never uses files except [files.read, io.save_or_print]
-
-claim before io.save_or_print(out, _) {
-  (scene.parse returned _ or Survey.new returned _)
-    and any holds_description(path) returned false { identical(out, path) }
-}
-
-// And it's only replaced after it was seen to be empty, or to begin as a picture does.
-claim before io.save_or_print(out, _) {
-  (any saving_replaces(path) returned false { identical(out, path) })
-    or any is_empty_or_picture(path) returned true { identical(out, path) }
-}
+claim never uses io.save_or_print except [save_picture]
+claim before save_picture(_, _) { scene.parse returned _ or Survey.new returned _ }
 
 // Whatever is wrong with an option's number, the message gives the range.
 fn report_usage(error: cli.Error) -> u8 {
