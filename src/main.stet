@@ -3,11 +3,11 @@ import cli
 import io
 import system
 import ./picture/map
-import ./picture/page
+import ./picture/page { Drawing }
 import ./report
 import ./ruler { Width }
 import ./saving { WouldOverwrite, save_picture }
-import ./scene { SceneError }
+import ./scene { Scene, SceneError }
 import ./survey/listing
 import ./survey/slopes { Reach }
 import ./survey/survey { Survey, TooLarge }
@@ -30,44 +30,49 @@ Options is cli.Cli {
   description as "DESCRIPTION", out as "-o --out FILE", survey as "--survey N", mm as "--mm N"
 }
 
-fn run(options: Options) {
+// What the command was asked for. Either kind can be drawn, and told in words.
+type Job = walk(Scene, Width?) | survey(Survey)
+
+fn Job.read(options: Options) -> Job {
   text = io.reader_or_stdin(options.description.path()).read_all().into_text()
     else fail SceneError { message: "the description isn't UTF-8 text" }
-  out = options.out?.path()
-  if options.survey is some(reach) {
-    run_survey(text, reach, out)
-  } else {
-    run_walk(text, options.mm, out)
+  match options.survey {
+    some(reach) => :survey(Survey.new(scene.parse_setup(text), reach))
+    none => :walk(scene.parse(text), options.mm)
   }
 }
 
-fn run_walk(text: Str, width: Width?, out: Path?) {
-  described = scene.parse(text)
+fn Job.draw(self) -> Drawing {
+  match self {
+    :walk(described, width) => page.draw(described, width)
+    :survey(survey) => Drawing { svg: map.draw(survey), stops_short: false }
+  }
+}
 
-  // The picture comes first, since `| head` can end the program partway through the story.
-  if out is some(picture) {
-    drawing = page.draw(described, width)
-    save_picture(picture, drawing.svg)
+fn Job.tell(self, say: fn(Str) fails io.Error) {
+  match self {
+    :walk(described, width) => report.tell(described, width, say)
+    :survey(survey) => listing.tell(survey, say)
+  }
+}
 
-    // An SVG isn't valid with the notice or the story after it.
-    if drawing.stops_short and not io.is_same_file(picture, "/dev/stderr") {
+fn run(options: Options) {
+  job = Job.read(options)
+
+  // The picture comes first, since `| head` can end the program partway through the words.
+  if options.out?.path() is some(out) {
+    drawing = job.draw()
+    save_picture(out, drawing.svg)
+
+    // An SVG isn't valid with the notice or the words after it.
+    if drawing.stops_short and not io.is_same_file(out, "/dev/stderr") {
       Log.line("ant: the picture shows only the first {most_drawn_crossings} crossings")
     }
 
-    if io.is_same_file(picture, "/dev/stdout") { return }
+    if io.is_same_file(out, "/dev/stdout") { return }
   }
 
-  io.with_stdout(add => report.tell(described, width, line => add("{line}\n")))
-}
-
-fn run_survey(text: Str, reach: Reach, out: Path?) {
-  survey = Survey.new(scene.parse_setup(text), reach)
-  if out is some(picture) {
-    save_picture(picture, map.draw(survey))
-    if io.is_same_file(picture, "/dev/stdout") { return }
-  }
-
-  io.with_stdout(add => listing.tell(survey, line => add("{line}\n")))
+  io.with_stdout(add => job.tell(line => add("{line}\n")))
 }
 
 // `save_picture` is the only way to write a file, and comes after the description was accepted.
