@@ -5,11 +5,11 @@ import system
 import ./picture/map
 import ./picture/page { Drawing }
 import ./report
-import ./ruler { Width }
+import ./ruler { Width, largest_width }
 import ./saving { WouldOverwrite, save_picture }
 import ./scene { Scene, SceneError }
 import ./survey/listing
-import ./survey/slopes { Reach }
+import ./survey/slopes { Reach, largest_reach }
 import ./survey/survey { Survey, TooLarge }
 import ./walk { most_drawn_crossings }
 
@@ -80,14 +80,14 @@ claim never uses files except [files.read, io.save_or_print]
 claim never uses io.save_or_print except [save_picture]
 claim before save_picture(_, _) { scene.parse returned _ or Survey.new returned _ }
 
+const number_options: [(Literal, Int); 2] = [("--survey", largest_reach), ("--mm", largest_width)]
+
 // Whatever is wrong with an option's number, the message gives the range.
 fn report_usage(error: cli.Error) -> u8 {
-  if is_about_number(error, "--survey", most: 50) {
-    return cli.report(cli.invalid("ant", "--survey takes a whole number from 1 to 50"))
-  }
-
-  if is_about_number(error, "--mm", most: 1000) {
-    return cli.report(cli.invalid("ant", "--mm takes a whole number from 1 to 1000"))
+  for (option, most) in number_options {
+    if is_about_number(error, option, most) {
+      return cli.report(cli.invalid("ant", "{option} takes a whole number from 1 to {most}"))
+    }
   }
 
   cli.report(error)

@@ -2,7 +2,8 @@
 import ./fraction { Fraction }
 
 // A sheet's side, in millimeters.
-pub type Width = Int where 1 <= it <= 1000
+pub type Width = Int where 1 <= it <= largest_width
+pub const largest_width = 1000
 
 // Some whole millimeters, and a part of the next one.
 pub type Distance { whole: Int, part: Fraction }

@@ -2,7 +2,8 @@
 import /src/ant { Heading }
 
 // The largest rise or run in a survey.
-pub type Reach = Int where 1 <= it <= 50
+pub type Reach = Int where 1 <= it <= largest_reach
+pub const largest_reach = 50
 
 pub spec fn is_surveyed(slope: Heading, reach: Reach) -> Bool {
   -reach <= slope.rise <= reach and -reach <= slope.run <= reach and slope.rise.gcd(slope.run) == 1
