@@ -7,7 +7,7 @@ import ./picture/page { Drawing }
 import ./report
 import ./ruler { Width, largest_width }
 import ./saving { WouldOverwrite, save_picture }
-import ./scene { Scene, SceneError }
+import ./scene { WalkScene, SceneError }
 import ./survey/listing
 import ./survey/slopes { Reach, largest_reach }
 import ./survey/survey { Survey, TooLarge }
@@ -31,14 +31,14 @@ Options is cli.Cli {
 }
 
 // What the command was asked for. Either kind can be drawn, and told in words.
-type Job = walk(Scene, Width?) | survey(Survey)
+type Job = walk(WalkScene, Width?) | survey(Survey)
 
 fn Job.read(options: Options) -> Job {
   text = io.reader_or_stdin(options.description.path()).read_all().into_text()
     else fail SceneError { message: "the description isn't UTF-8 text" }
   match options.survey {
-    some(reach) => :survey(Survey.new(scene.parse_setup(text), reach))
-    none => :walk(scene.parse(text), options.mm)
+    some(reach) => :survey(Survey.new(scene.parse_survey(text), reach))
+    none => :walk(scene.parse_walk(text), options.mm)
   }
 }
 
@@ -78,7 +78,7 @@ fn run(options: Options) {
 // `save_picture` is the only way to write a file, and comes after the description was accepted.
 claim never uses files except [files.read, io.save_or_print]
 claim never uses io.save_or_print except [save_picture]
-claim before save_picture(_, _) { scene.parse returned _ or Survey.new returned _ }
+claim before save_picture(_, _) { scene.parse_walk returned _ or Survey.new returned _ }
 
 const number_options: [(Literal, Int); 2] = [("--survey", largest_reach), ("--mm", largest_width)]
 

@@ -4,13 +4,13 @@ import ./ant { Ant }
 import ./fraction { Fraction }
 import ./paper { Edge, Paper }
 import ./ruler { Distance, Width }
-import ./scene { Scene }
+import ./scene { WalkScene }
 import ./square { Corner, Side }
 import ./surface { Surface, corners_meeting_at, surfaces_of }
 import ./walk { Crossing, Ending, Walk }
 
 // Passes on each line as soon as the ant gets that far.
-pub fn tell(scene: Scene, width: Width?, say: fn(Str) fails io.Error) {
+pub fn tell(scene: WalkScene, width: Width?, say: fn(Str) fails io.Error) {
   paper = scene.paper
   tell_surfaces(paper, say)
   say("")

@@ -5,7 +5,7 @@ import ./story_model { surface_lines, walk_story }
 // The lines that are indented under a crossing.
 fn near_repeats(seams: Str, ant: Str) -> List<Text> {
   var lines = List<Text>()
-  tell(scene.parse("sheets A\n{seams}\nant A at {ant}"), none, line => {
+  tell(scene.parse_walk("sheets A\n{seams}\nant A at {ant}"), none, line => {
     if line.strip_prefix("   It passes its starting point, ") is some(rest) { lines.push(rest) }
   })
 
@@ -22,7 +22,7 @@ test "passing the starting point says what didn't repeat" {
     == ["but mirrored and heading another way, so the path hasn't closed yet."]
 }
 
-fn told_lines(described: Scene, width: Width?) -> List<Text> {
+fn told_lines(described: WalkScene, width: Width?) -> List<Text> {
   var lines = List<Text>()
   tell(described, width, line => lines.push(line))
   lines

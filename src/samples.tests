@@ -3,7 +3,7 @@ import random
 import ./ant { Ant, Heading }
 import ./fraction { Fraction }
 import ./paper { Edge, Paper }
-import ./scene { Scene, Setup, Start }
+import ./scene { Scene, WalkScene, SurveyScene, Start }
 import ./square { Side }
 
 pub type SheetCount = Int where 1 <= it <= 5
@@ -111,20 +111,20 @@ pub fn simple_ants() -> List<AntPlan> {
 }
 
 // The sheets are in rows of two.
-pub fn scene_of(paper: Paper, plan: AntPlan) -> Scene {
+pub fn scene_of(paper: Paper, plan: AntPlan) -> WalkScene {
   sheets: List<Size> = List.filled_by(paper.names.size, sheet => sheet)
   Scene { paper, rows: sheets.chunks(2).map(row => copy row), ant: plan.build(paper) }
 }
 
 // The plan's slope isn't used.
-pub fn setup_of(paper: Paper, plan: AntPlan) -> Setup {
+pub fn survey_scene_of(paper: Paper, plan: AntPlan) -> SurveyScene {
   start = Start {
     sheet: plan.sheet_in(paper),
     x: Fraction { numerator: plan.x.0, denominator: plan.x.0 + plan.x.1 },
     y: Fraction { numerator: plan.y.0, denominator: plan.y.0 + plan.y.1 },
   }
 
-  Setup { paper, rows: scene_of(paper, plan).rows, start }
+  Scene { paper, rows: scene_of(paper, plan).rows, ant: start }
 }
 
 expect every_paper(1).size == 25

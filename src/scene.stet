@@ -10,11 +10,13 @@ import ./fraction { Fraction }
 import ./paper { Edge, Paper }
 import ./square { Side }
 
-// `rows` has the sheets of each `sheets` line, which are drawn side by side.
-pub data Scene { paper: Paper, rows: List<List<Size>>, ant: Ant }
+// A paper, and what's known of the ant on it. `rows` has the sheets of each `sheets` line, which
+// are drawn side by side.
+pub data Scene<A> { paper: Paper, rows: List<List<Size>>, ant: A }
 
-// A scene for a survey, whose ant has a place but no slope yet.
-pub data Setup { paper: Paper, rows: List<List<Size>>, start: Start }
+// For a walk, the ant has a place and a slope. For a survey, it has just a place.
+pub type WalkScene = Scene<Ant>
+pub type SurveyScene = Scene<Start>
 pub data Start { sheet: Size, x: Fraction, y: Fraction }
 
 pub data SceneError { line_number: Int? = none, message: Text }
@@ -30,31 +32,31 @@ spec fn are_in_range(sheets: SheetNumbers) -> Bool {
   every _, number in sheets { number < sheets.size }
 }
 
-pub fn parse(text: Str) -> Scene {
+pub fn parse_walk(text: Str) -> WalkScene {
   claim if succeeds { result.ant.is_inside() and not result.ant.is_mirrored }
   claim if succeeds { result.ant.sheet < result.paper.names.size }
   claim never panics
 
-  Draft { paper, rows, sheets, ant_line } = read_paper(text)
-  Scene { paper, rows, ant: ant_line.ant(sheets) }
+  Scene { paper, rows, ant: line } = read_paper(text)
+  Scene { paper, rows, ant: line.for_walk() }
 }
 
 // The ant's line may leave out its slope. One that's given has to be right, though it isn't used.
-pub fn parse_setup(text: Str) -> Setup {
-  claim if succeeds { result.start.x.is_inside() and result.start.y.is_inside() }
-  claim if succeeds { result.start.sheet < result.paper.names.size }
+pub fn parse_survey(text: Str) -> SurveyScene {
+  claim if succeeds { result.ant.x.is_inside() and result.ant.y.is_inside() }
+  claim if succeeds { result.ant.sheet < result.paper.names.size }
   claim never panics
 
-  Draft { paper, rows, sheets, ant_line } = read_paper(text)
-  Setup { paper, rows, start: ant_line.start(sheets) }
+  Scene { paper, rows, ant: line } = read_paper(text)
+  Scene { paper, rows, ant: line.for_survey() }
 }
 
-// A description, of which all but the ant's line has been read.
-data Draft { paper: Paper, rows: List<List<Size>>, sheets: SheetNumbers, ant_line: Line }
+// The ant's line before it's read, with the names that it may use.
+data AntLine { line: Line, sheets: SheetNumbers }
 
-fn read_paper(text: Str) -> Draft {
+fn read_paper(text: Str) -> Scene<AntLine> {
   claim if succeeds {
-    are_in_range(result.sheets) and result.paper.names.size == result.sheets.size
+    are_in_range(result.ant.sheets) and result.paper.names.size == result.ant.sheets.size
   }
 
   claim never panics
@@ -77,7 +79,7 @@ fn read_paper(text: Str) -> Draft {
   ant_lines = lines.filter(line => line.words[0] == "ant")
   if ant_lines.get(1) is some(second) { fail second.error("there can only be one ant") }
   ant_line = ant_lines.first() else fail SceneError { message: "there's no ant. {ant_hint}" }
-  Draft { paper, rows, sheets, ant_line }
+  Scene { paper, rows, ant: AntLine { line: ant_line, sheets } }
 }
 
 const ant_hint = "Write a line like: ant A at 1/2 1/3 slope 2"
@@ -172,6 +174,9 @@ fn Line.add_seam(self, sheets: SheetNumbers, edit paper: Paper) {
     })
   }
 }
+
+fn AntLine.for_walk(self) -> Ant { @line.ant(@sheets) }
+fn AntLine.for_survey(self) -> Start { @line.start(@sheets) }
 
 fn Line.ant(self, sheets: SheetNumbers) -> Ant {
   [_, name, "at", x, y, "slope", slope] = @words else fail @error("can't read the ant. {ant_hint}")

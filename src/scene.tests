@@ -1,7 +1,7 @@
 import ./samples { AntPlan, LineEnding, PaperPlan, SpacePick, ant_at, space }
 
 test "lines come in any order, with comments, blank lines and what Windows adds" {
-  scene = parse(
+  scene = parse_walk(
     "\u{feff}ant A at 1/2 1/3 slope -2 # go\r\n\r\nglue C.top A.left twist\r\nsheets A B\r\n\tsheets C"
   )
   expect scene.paper.names == ["A", "B", "C"]
@@ -22,7 +22,7 @@ test "what's written is what's read" (paper_plan: PaperPlan, ant_plan: AntPlan) 
   }
 
   text.add("ant S{ant.sheet} at {ant.x.at} {ant.y.at} slope {ant_plan.rise}/{ant_plan.run}")
-  scene = parse(text)
+  scene = parse_walk(text)
   expect scene.ant.sheet == ant.sheet
   expect "{scene.ant.x.at} {scene.ant.y.at}" == "{ant.x.at} {ant.y.at}"
   expect scene.ant.heading() == ant.heading()
@@ -34,7 +34,7 @@ test "what's written is what's read" (paper_plan: PaperPlan, ant_plan: AntPlan) 
 
 // The lines follow one that declares sheet A.
 fn complaint(lines: Str) -> Text {
-  _ = parse("sheets A\n{lines}") catch e { return "{e.line_number else 0}: {e.message}" }
+  _ = parse_walk("sheets A\n{lines}") catch e { return "{e.line_number else 0}: {e.message}" }
   "accepted"
 }
 
@@ -68,13 +68,13 @@ test "a slope has to be whole numbers" {
 test "a damaged description is read or refused, and never panics" (position: u16, piece: Text) {
   text = "sheets A B\nglue A.right B.left twist\nant B at 1/2 1/3 slope -2/3"
   at = Int(position) % text.size
-  _ = parse("{text[..at]}{piece}{text[at + 1..]}") catch _ { return }
+  _ = parse_walk("{text[..at]}{piece}{text[at + 1..]}") catch _ { return }
 }
 
 test "a survey's start is read as it's written, whatever slope comes after it" {
-  setup = parse_setup("sheets A B\nant B at 2/6 1/2 {each("", "slope 0", "slope -7/9")}")
-  expect setup.paper.names == ["A", "B"] and setup.rows == [[0, 1]]
-  expect setup.start == Start {
+  scene = parse_survey("sheets A B\nant B at 2/6 1/2 {each("", "slope 0", "slope -7/9")}")
+  expect scene.paper.names == ["A", "B"] and scene.rows == [[0, 1]]
+  expect scene.ant == Start {
     sheet: 1,
     x: Fraction { numerator: 2, denominator: 6 },
     y: Fraction { numerator: 1, denominator: 2 },
@@ -86,7 +86,7 @@ test "only a survey may leave out the slope" {
 }
 
 fn survey_complaint(lines: Str) -> Text {
-  _ = parse_setup("sheets A\n{lines}") catch e { return "{e.line_number else 0}: {e.message}" }
+  _ = parse_survey("sheets A\n{lines}") catch e { return "{e.line_number else 0}: {e.message}" }
   "accepted"
 }
 
@@ -123,8 +123,8 @@ fn Written.text(self) -> Text {
 }
 
 // All that's understood of a description, or the complaint about it, for a walk and for a survey.
-fn meaning(text: Str) -> (Text, Scene?, Setup?) {
-  ("", parse(text), parse_setup(text)) catch e { (e.explanation(), none, none) }
+fn meaning(text: Str) -> (Text, WalkScene?, SurveyScene?) {
+  ("", parse_walk(text), parse_survey(text)) catch e { (e.explanation(), none, none) }
 }
 
 test "a description has the same meaning and line numbers, whatever its spaces and line endings" (
@@ -181,7 +181,7 @@ test "what takes no room is refused with its line and code, except in a comment 
 
 test "other unseen characters are part of a name, as the joiner in an emoji is" {
   name = each("👩\u{200d}🏫", "A\u{200c}B", "❤\u{fe0f}", "\u{180e}")
-  expect parse("sheets {name}\nant {name} at 1/2 1/2 slope 0").paper.names == ["{name}"]
+  expect parse_walk("sheets {name}\nant {name} at 1/2 1/2 slope 0").paper.names == ["{name}"]
 }
 
 const too_large = "2: these numbers are too large to follow exactly. Use a simpler place or slope"

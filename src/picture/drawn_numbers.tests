@@ -1,11 +1,11 @@
 // The numbers of the crossings can be read, and hide nothing that shows how the paper is glued.
 import /src/samples { AntPlan, PaperPlan, every_paper, scene_of, shuffled_paper }
-import /src/scene { Scene }
+import /src/scene { WalkScene }
 import ./geometry { Point }
 import ./page
 import ./viewer { Picture, Shape, faces_in, is_near, numbers_in, select }
 
-fn views_of(described: Scene) -> [List<Shape>; 2] {
+fn views_of(described: WalkScene) -> [List<Shape>; 2] {
   shapes = Picture.read(page.draw(described).svg).still()
   [select(shapes, "#sheets"), select(shapes, "#unrolled")]
 }
@@ -111,7 +111,7 @@ fn check_each_is_beside_its_crossing(discs: [Disc], points: [Point]) {
 
 // A view has all of its numbers or none, and has them if its crossings are plainly far enough
 // apart.
-fn check_numbers(described: Scene) {
+fn check_numbers(described: WalkScene) {
   for view in views_of(described) {
     (discs, points) = (discs_in(view), crossing_points(view))
     if discs.is_empty() {
@@ -157,13 +157,13 @@ const four_on_a_point =
 
 test "the examples keep all of their numbers, and so does a walk with four on one point" {
   descriptions = examples.map(((_, bytes)) => bytes.utf8_lossy()) + [four_on_a_point]
-  described = scene.parse(descriptions[each(0..descriptions.size)])
+  described = scene.parse_walk(descriptions[each(0..descriptions.size)])
   expect views_of(described).all(view => not discs_in(view).is_empty())
   check_numbers(described)
 }
 
 test "numbers make way for each other in a crowded corner" {
-  described = scene.parse("""
+  described = scene.parse_walk("""
     sheets A B C
     glue B.right C.right
     glue B.top B.bottom twist
@@ -177,7 +177,7 @@ test "numbers make way for each other in a crowded corner" {
 }
 
 test "a view that hasn't room for all of its numbers has none, and the other keeps its own" {
-  described = scene.parse("sheets A\nglue A.right A.left\nant A at 1/2 9/10 slope 1/100")
+  described = scene.parse_walk("sheets A\nglue A.right A.left\nant A at 1/2 9/10 slope 1/100")
   expect views_of(described).map(view => discs_in(view).size) == [0, 10]
   check_numbers(described)
 }

@@ -108,7 +108,7 @@ fn DrawnEdge.look(self) -> (Text, Int) {
 const cube: Str = embed "../../examples/cube.txt"
 
 test "on the cube, east.right and east.bottom don't look as if they were glued together" {
-  shapes = Picture.read(page.draw(scene.parse(cube)).svg).still()
+  shapes = Picture.read(page.draw(scene.parse_walk(cube)).svg).still()
   expect drawn_edge(shapes, Edge { sheet: 1, side: :right }).look()
     != drawn_edge(shapes, Edge { sheet: 1, side: :bottom }).look()
 }
@@ -181,6 +181,6 @@ test "the title is that of the piece that the ant is on" (paper_plan: PaperPlan,
 
 test "the title follows the ant to each of three pieces" {
   seams = "glue B.left D.right twist\nglue B.right D.left\nglue C.top C.bottom"
-  paper = scene.parse("sheets A B C D\n{seams}\nant A at 1/2 1/2 slope 0").paper
+  paper = scene.parse_walk("sheets A B C D\n{seams}\nant A at 1/2 1/2 slope 0").paper
   check_title(paper, AntPlan { sheet_pick: u8(each(0..4)), x: (1, 1), y: (1, 2), rise: 1, run: 2 })
 }

@@ -30,7 +30,7 @@ fn Grid.mark_scale(self) -> F64 { min(1.1, 0.47 * @pitch() / mark_radius) }
 
 pub fn draw(survey: Survey, origin: Point) -> Html {
   grid = Grid { origin, reach: survey.reach }
-  "{grid.lines()}{grid.axes()}{survey.rows.map(row => grid.mark(survey.setup.paper, row))}"
+  "{grid.lines()}{grid.axes()}{survey.rows.map(row => grid.mark(survey.scene.paper, row))}"
 }
 
 fn Grid.lines(self) -> List<Html> {

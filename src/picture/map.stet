@@ -1,6 +1,6 @@
 // Lays out a survey's still SVG: the sheets beside a grid of the slopes, and the counts below.
 import markup
-import /src/scene { Setup }
+import /src/scene { SurveyScene }
 import /src/survey/listing
 import /src/survey/survey { Survey }
 import ./geometry { Panel, Point, number }
@@ -25,20 +25,20 @@ pub fn draw(survey: Survey) -> Text {
   origin = Point { x: right.left + right.width / 2.0, y: right.top + right.height / 2.0 }
   below = panels_top + panel_height
   body: Html = """
-    <g id="sheets">{sheets_view(survey.setup, left)}</g>
+    <g id="sheets">{sheets_view(survey.scene, left)}</g>
     <g id="slopes">{frame(right, "The slopes")}{grid.draw(survey, origin)}</g>
     <g id="legend" font-size="14" transform="translate({margin} {number(below + 40.0)})">{legend()}</g>
     {text_line(listing.counts_line(survey.rows), "title counts", below + 92.0, 18.0)}
     {text_line(listing.start_sentence(survey), "caption", below + 118.0, 16.0)}
     """
-  page.titled(survey.setup.paper, survey.setup.start.sheet, style, body, below + 140.0)
+  page.titled(survey.scene.paper, survey.scene.ant.sheet, style, body, below + 140.0)
 }
 
-fn sheets_view(setup: Setup, panel: Panel) -> Html {
-  placements = sheets.placements(setup.rows, panel)
+fn sheets_view(scene: SurveyScene, panel: Panel) -> Html {
+  placements = sheets.placements(scene.rows, panel)
   var view = frame(panel, "The sheets")
-  for sheet, placement in placements { view.add(sheets.labeled(setup.paper, sheet, placement)) }
-  at = placements[setup.start.sheet].locate(setup.start.x.to_float(), setup.start.y.to_float())
+  for sheet, placement in placements { view.add(sheets.labeled(scene.paper, sheet, placement)) }
+  at = placements[scene.ant.sheet].locate(scene.ant.x.to_float(), scene.ant.y.to_float())
   view.add("<g transform='translate({at.text()})'>{start_cross()}</g>")
   view
 }

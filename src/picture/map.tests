@@ -1,8 +1,8 @@
 // The map is read back, and compared with the slow model's survey.
 import /src/model { ModelEnding }
 import /src/paper { Paper }
-import /src/samples { AntPlan, PaperPlan, every_paper, scene_of, setup_of }
-import /src/scene { parse_setup }
+import /src/samples { AntPlan, PaperPlan, every_paper, scene_of, survey_scene_of }
+import /src/scene { parse_survey }
 import /src/story_model { surface_lines }
 import /src/survey/survey_model { SmallReach, model_counts, model_rows }
 import ./viewer { Picture, Shape, is_near, numbers_in, select }
@@ -41,7 +41,7 @@ fn tick(shapes: [Shape], axis: Str, value: Int) -> Point {
 }
 
 fn check_marks(paper: Paper, plan: AntPlan, reach: SmallReach) {
-  shapes = Picture.read(draw(Survey.new(setup_of(paper, plan), reach))).still()
+  shapes = Picture.read(draw(Survey.new(survey_scene_of(paper, plan), reach))).still()
   (marks, rows) = (groups_in(select(shapes, ".mark")), model_rows(paper, plan, reach))
   ticks = select(shapes, ".tick")
   ring = sample_for(shapes, "comes back mirrored").tag
@@ -83,12 +83,12 @@ test "the map is still, and has the title, the sheets and the start" (
   ant: AntPlan,
 ) {
   paper = plan.build()
-  setup = setup_of(paper, ant)
-  svg = draw(Survey.new(setup, 1))
+  scene = survey_scene_of(paper, ant)
+  svg = draw(Survey.new(scene, 1))
   expect not svg.contains("<animate")
 
   shapes = Picture.read(svg).still()
-  (title, facts) = surface_lines(paper, setup.start.sheet)
+  (title, facts) = surface_lines(paper, scene.ant.sheet)
   expect select(shapes, "title")[0].text == title
   expect select(shapes, "text")[..2].map(shape => shape.text) == [title, facts]
 
@@ -104,12 +104,12 @@ test "the map is still, and has the title, the sheets and the start" (
   expect names.map(name => name.text) == paper.names
   [start] = select(shapes, "#sheets .start") else panic("there's one start")
   expect start.tag == sample_for(shapes, "starting point").tag
-  at = names[setup.start.sheet].sheet_point(setup.start.x.to_float(), setup.start.y.to_float())
+  at = names[scene.ant.sheet].sheet_point(scene.ant.x.to_float(), scene.ant.y.to_float())
   expect is_near(start.center(), at)
 }
 
 fn band_map(reach: Int) -> List<Shape> {
-  band = parse_setup("sheets A\nglue A.right A.left twist\nant A at 1/2 1/2")
+  band = parse_survey("sheets A\nglue A.right A.left twist\nant A at 1/2 1/2")
   Picture.read(draw(Survey.new(band, reach))).still()
 }
 

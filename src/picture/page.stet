@@ -3,7 +3,7 @@ import markup
 import /src/paper { Paper }
 import /src/report
 import /src/ruler { Width }
-import /src/scene { Scene }
+import /src/scene { WalkScene }
 import /src/surface { surfaces_of }
 import /src/unroll { Tile, tiles_of }
 import /src/walk { Leg, Walk, most_drawn_crossings }
@@ -34,7 +34,7 @@ const walk_goes_on = "The walk goes on: only its first {most_drawn_crossings} cr
 pub data Drawing { svg: Text, stops_short: Bool }
 
 // A width only changes how the places are worded.
-pub fn draw(scene: Scene, width: Width? = none) -> Drawing {
+pub fn draw(scene: WalkScene, width: Width? = none) -> Drawing {
   claim if result.stops_short {
     report.ending_sentence never called and report.tally_sentence never called
   }
@@ -102,7 +102,7 @@ fn panels(left: Extent, right: Extent) -> (Panel, Panel) {
   (first, Panel { ..first, left: 2.0 * margin + left_width, width: right_width })
 }
 
-fn sheets_view(scene: Scene, legs: [Leg], panel: Panel, timeline: Timeline) -> Html {
+fn sheets_view(scene: WalkScene, legs: [Leg], panel: Panel, timeline: Timeline) -> Html {
   placements = sheets.placements(scene.rows, panel)
   var view = frame(panel, "The sheets")
   for sheet, placement in placements { view.add(sheets.labeled(scene.paper, sheet, placement)) }
@@ -114,7 +114,7 @@ fn sheets_view(scene: Scene, legs: [Leg], panel: Panel, timeline: Timeline) -> H
 }
 
 fn unrolled_view(
-  scene: Scene,
+  scene: WalkScene,
   legs: [Leg],
   tiles: [Tile],
   panel: Panel,
@@ -152,7 +152,7 @@ fn walk_on(
 
 // During each leg, says how the ant got there. `last` is shown while it rests.
 fn captions(
-  scene: Scene,
+  scene: WalkScene,
   width: Width?,
   legs: [Leg],
   last: Str,

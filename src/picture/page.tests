@@ -1,5 +1,5 @@
 import /src/samples { AntPlan, PaperPlan, ant_at, scene_of }
-import /src/scene { parse }
+import /src/scene { Scene, parse_walk }
 import ./viewer { Picture, faces_in, select }
 
 // The text after each `opening`, up to the next `closing`.
@@ -79,11 +79,11 @@ test "a width changes nothing in the picture but its sentences" (
 
 test "a crossing is numbered twice on the sheets and once unrolled, unless there are many" {
   doughnut = "sheets A\nglue A.left A.right\nglue A.top A.bottom\nant A at 1/2 1/7 slope"
-  expect draw(parse("{doughnut} 2/3")).svg.count("class=\"badge") == 15
+  expect draw(parse_walk("{doughnut} 2/3")).svg.count("class=\"badge") == 15
 
   // The copies are too small.
-  expect draw(parse("{doughnut} 11/13")).svg.count("class=\"badge") == 48
-  expect draw(parse("{doughnut} 12/13")).svg.count("class=\"badge") == 0
+  expect draw(parse_walk("{doughnut} 11/13")).svg.count("class=\"badge") == 48
+  expect draw(parse_walk("{doughnut} 12/13")).svg.count("class=\"badge") == 0
 }
 
 type LongPace = Int where -400 <= it <= 400
@@ -126,6 +126,6 @@ test "a copy of a sheet has more than its face exactly if it's 5 pixels wide" (
 
 test "an ant whose first leg is too short for a float is still shown once in each view" {
   nearly_one = "999999999999999999/1000000000000000000"
-  svg = draw(parse("sheets A\nglue A.top A.bottom\nant A at 1/2 {nearly_one} slope 1/0")).svg
+  svg = draw(parse_walk("sheets A\nglue A.top A.bottom\nant A at 1/2 {nearly_one} slope 1/0")).svg
   expect select(Picture.read(svg).frame(0.3), ".walker #body g").size == 2
 }

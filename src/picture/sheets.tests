@@ -11,7 +11,7 @@ test "a seam's arrows agree once it's glued" (plan: PaperPlan) {
 }
 
 test "each sheets line is a row" {
-  described = scene.parse("sheets A B\nsheets C\nant A at 1/2 1/2 slope 0")
+  described = scene.parse_walk("sheets A B\nsheets C\nant A at 1/2 1/2 slope 0")
   placed = placements(described.rows, Panel { left: 0.0, top: 0.0, width: 276.0, height: 276.0 })
   expect placed.map(sheet => sheet.transform())
     == ["matrix(1 0 0 1 19 19)", "matrix(1 0 0 1 157 19)", "matrix(1 0 0 1 19 157)"]

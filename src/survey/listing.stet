@@ -6,18 +6,18 @@ import ./row { Row }
 import ./survey { Survey, closing_within, shortest_closed }
 
 pub fn tell(survey: Survey, say: fn(Str) fails io.Error) {
-  report.tell_surfaces(survey.setup.paper, say)
+  report.tell_surfaces(survey.scene.paper, say)
   say("")
   say(start_sentence(survey))
-  for row in survey.rows { say(row_line(survey.setup.paper, row)) }
+  for row in survey.rows { say(row_line(survey.scene.paper, row)) }
   say("")
   say(counts_line(survey.rows))
   say(shortest_sentence(survey.rows))
 }
 
 pub fn start_sentence(survey: Survey) -> Text {
-  start = survey.setup.start
-  "The ant starts on {survey.setup.paper.names[start.sheet]} at ({start.x}, {start.y}),"
+  start = survey.scene.ant
+  "The ant starts on {survey.scene.paper.names[start.sheet]} at ({start.x}, {start.y}),"
     + " with each of {survey.rows.size.with_commas()} slopes."
 }
 

@@ -1,5 +1,5 @@
-import /src/samples { AntPlan, PaperPlan, every_paper, setup_of }
-import /src/scene { parse_setup }
+import /src/samples { AntPlan, PaperPlan, every_paper, survey_scene_of }
+import /src/scene { parse_survey }
 import /src/story_model { surface_lines }
 import ./survey_model { SmallReach, model_counts, model_rows, model_shortest }
 
@@ -19,7 +19,7 @@ fn check_against_model(paper: Paper, plan: AntPlan, reach: SmallReach) {
   expected.append(["", "The ant starts on {place}, with each of {rows.size} slopes."])
   expected.append(rows.map(row => row.line))
   expected.append(["", model_counts(rows), model_shortest(rows)])
-  expect told(Survey.new(setup_of(paper, plan), reach)) == expected
+  expect told(Survey.new(survey_scene_of(paper, plan), reach)) == expected
 }
 
 test "the whole listing is the slow models'" (paper: PaperPlan, ant: AntPlan, reach: SmallReach) {
@@ -40,7 +40,7 @@ test "counts have thousands commas, and lengths have none" {
     ring.add("\nsheets {sheet}\nglue {sheet}.right {(sheet + 1) % 1001}.left twist")
   }
 
-  lines = told(Survey.new(parse_setup(ring), 50))
+  lines = told(Survey.new(parse_survey(ring), 50))
   expect lines[3] == "The ant starts on 0 at (1/2, 1/2), with each of 6,192 slopes."
   expect lines[4] == "0/1 closes: 2,002 crossings, length 2002, back mirrored after 1,001 crossings"
 

@@ -1,11 +1,11 @@
 // Tries every slope from one starting point.
 import /src/ant { Ant, Heading }
-import /src/scene { Setup, Start }
+import /src/scene { SurveyScene, Start }
 import ./length { Length, shorter_is_transitive }
 import ./row { Row }
 import ./slopes { Reach, comes_before, is_surveyed, slopes_within }
 
-pub data Survey { setup: Setup, reach: Reach, rows: List<Row> }
+pub data Survey { scene: SurveyScene, reach: Reach, rows: List<Row> }
 
 // One of the slopes would be refused by itself.
 pub type TooLarge {}
@@ -15,14 +15,14 @@ fn ant_with(start: Start, slope: Heading) -> Ant? {
   Ant.place(start.sheet, start.x, start.y, slope)
 }
 
-pub fn Survey.new(take setup: Setup, reach: Reach) -> Survey {
-  require setup.start.x.is_inside(), setup.start.y.is_inside()
+pub fn Survey.new(take scene: SurveyScene, reach: Reach) -> Survey {
+  require scene.ant.x.is_inside(), scene.ant.y.is_inside()
   claim terminates
   claim fails == any slope: Heading {
-    is_surveyed(slope, reach) and ant_with(setup.start, slope) is none
+    is_surveyed(slope, reach) and ant_with(scene.ant, slope) is none
   }
 
-  claim if succeeds { identical(result.setup, setup) and result.reach == reach }
+  claim if succeeds { identical(result.scene, scene) and result.reach == reach }
 
   // It has each of its slopes exactly once, in order.
   claim if succeeds {
@@ -39,14 +39,14 @@ pub fn Survey.new(take setup: Setup, reach: Reach) -> Survey {
   // Each row tells the walk that its slope would have alone.
   claim if succeeds {
     every row in result.rows {
-      ant_with(setup.start, row.slope()) == row.home and row.is_right(setup.paper)
+      ant_with(scene.ant, row.slope()) == row.home and row.is_right(scene.paper)
     }
   }
 
   // All of the ants are placed first, so that a refusal doesn't wait for long walks.
-  ants = slopes_within(reach).map(slope => ant_with(setup.start, slope) else fail TooLarge {})
-  rows = ants.map(ant => Row.follow(setup.paper, ant))
-  Survey { setup, reach, rows }
+  ants = slopes_within(reach).map(slope => ant_with(scene.ant, slope) else fail TooLarge {})
+  rows = ants.map(ant => Row.follow(scene.paper, ant))
+  Survey { scene, reach, rows }
 }
 
 // The length of the shortest closed path, or none if no path closes.
