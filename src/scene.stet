@@ -175,19 +175,34 @@ fn Line.add_seam(self, sheets: SheetNumbers, edit paper: Paper) {
   }
 }
 
-fn AntLine.for_walk(self) -> Ant { @line.ant(@sheets) }
-fn AntLine.for_survey(self) -> Start { @line.start(@sheets) }
-
-fn Line.ant(self, sheets: SheetNumbers) -> Ant {
-  [_, name, "at", x, y, "slope", slope] = @words else fail @error("can't read the ant. {ant_hint}")
-  Ant.place(@sheet(name, sheets), @coordinate(x), @coordinate(y), @heading(slope))
-    else fail @error(too_large_message)
+fn AntLine.for_walk(self) -> Ant {
+  [_, name, "at", x, y, "slope", slope] = @line.words else fail @unreadable()
+  @ant(@start(name, x, y), slope)
 }
 
-fn Line.start(self, sheets: SheetNumbers) -> Start {
-  [_, name, "at", x, y, ..] = @words else fail @error("can't read the ant. {ant_hint}")
-  if @words.size > 5 { _ = @ant(sheets) }
-  Start { sheet: @sheet(name, sheets), x: @coordinate(x), y: @coordinate(y) }
+fn AntLine.for_survey(self) -> Start {
+  match @line.words {
+    [_, name, "at", x, y] => @start(name, x, y)
+    [_, name, "at", x, y, "slope", slope] => {
+      start = @start(name, x, y)
+
+      // A survey has no use for this ant, but refuses any slope that a walk would.
+      _ = @ant(start, slope)
+      start
+    }
+    else => fail @unreadable()
+  }
+}
+
+fn AntLine.unreadable(self) -> SceneError { @line.error("can't read the ant. {ant_hint}") }
+
+fn AntLine.start(self, name: Str, x: Str, y: Str) -> Start {
+  Start { sheet: @line.sheet(name, @sheets), x: @line.coordinate(x), y: @line.coordinate(y) }
+}
+
+fn AntLine.ant(self, start: Start, slope: Str) -> Ant {
+  Ant.place(start.sheet, start.x, start.y, @line.heading(slope))
+    else fail @line.error(too_large_message)
 }
 
 fn Line.sheet(self, name: Str, sheets: SheetNumbers) -> Size {
