@@ -239,17 +239,31 @@ fn Line.heading(self, word: Str) -> Heading {
 // written, and fails if only a number's size is wrong.
 fn Line.ratio(self, word: Str) -> (Pace, Pace)? {
   (top, bottom) = word.cut('/')
-  paces = (parse_pace(top), parse_pace(bottom else "1")) catch _ { return none }
-  (some(first), some(second)) = paces else fail @error(too_large_message)
-  (first, second)
+  match (read_pace(top), read_pace(bottom else "1")) {
+    (:exact(first), :exact(second)) => (first, second)
+    (:badly_written, _) | (_, :badly_written) => none
+    else => fail @error(too_large_message)
+  }
 }
 
-// Fails if this isn't a whole number, and returns none if it's too large.
-fn parse_pace(digits: Str) -> Pace? {
-  claim fails == (parsed_int(digits) is none)
-  claim if succeeds and parsed_int(digits) is some(number) {
-    if number.abs() <= Int.max_value() { result == number } else { result is none }
+type PaceReading = exact(Pace) | too_large | badly_written
+
+fn read_pace(digits: Str) -> PaceReading {
+  claim (result is :badly_written) == (parsed_int(digits) is none)
+  claim if parsed_int(digits) is some(number) {
+    if number.abs() <= Int.max_value() {
+      result is :exact(pace) and pace == number
+    } else {
+      result is :too_large
+    }
   }
 
-  Pace.of(digits.parse_int() catch :too_large { return none })
+  number = digits.parse_int() catch problem {
+    return match problem {
+      :malformed => :badly_written
+      :too_large => :too_large
+    }
+  }
+
+  :exact(Pace.of(number) else return :too_large)
 }
