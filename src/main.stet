@@ -2,8 +2,8 @@
 import cli
 import io
 import system
+import ./picture/animation { Drawing }
 import ./picture/map
-import ./picture/page { Drawing }
 import ./report
 import ./ruler { Width, largest_width }
 import ./saving { WouldOverwrite, save_picture }
@@ -44,7 +44,7 @@ fn Job.read(options: Options) -> Job {
 
 fn Job.draw(self) -> Drawing {
   match self {
-    :walk(described, width) => page.draw(described, width)
+    :walk(described, width) => animation.draw(described, width)
     :survey(survey) => Drawing { svg: map.draw(survey), stops_short: false }
   }
 }

@@ -1,12 +1,12 @@
 // The numbers of the crossings can be read, and hide nothing that shows how the paper is glued.
 import /src/samples { AntPlan, PaperPlan, every_paper, scene_of, shuffled_paper }
 import /src/scene { WalkScene }
+import ./animation
 import ./geometry { Point }
-import ./page
 import ./viewer { Picture, Shape, faces_in, is_near, numbers_in, select }
 
 fn views_of(described: WalkScene) -> [List<Shape>; 2] {
-  shapes = Picture.read(page.draw(described).svg).still()
+  shapes = Picture.read(animation.draw(described).svg).still()
   [select(shapes, "#sheets"), select(shapes, "#unrolled")]
 }
 

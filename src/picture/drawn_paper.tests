@@ -5,12 +5,12 @@ import /src/samples { AntPlan, PaperPlan, scene_of, shuffled_paper }
 import /src/scene
 import /src/square { Side }
 import /src/story_model { surface_lines }
+import ./animation
 import ./geometry { Point }
-import ./page
 import ./viewer { Picture, Shape, is_near, numbers_in, select }
 
 fn still_of(paper: Paper, plan: AntPlan) -> List<Shape> {
-  Picture.read(page.draw(scene_of(paper, plan)).svg).still()
+  Picture.read(animation.draw(scene_of(paper, plan)).svg).still()
 }
 
 test "the sheets are drawn apart, face up and in their rows" (paper_plan: PaperPlan, ant: AntPlan) {
@@ -108,7 +108,7 @@ fn DrawnEdge.look(self) -> (Text, Int) {
 const cube: Str = embed "../../examples/cube.txt"
 
 test "on the cube, east.right and east.bottom don't look as if they were glued together" {
-  shapes = Picture.read(page.draw(scene.parse_walk(cube)).svg).still()
+  shapes = Picture.read(animation.draw(scene.parse_walk(cube)).svg).still()
   expect drawn_edge(shapes, Edge { sheet: 1, side: :right }).look()
     != drawn_edge(shapes, Edge { sheet: 1, side: :bottom }).look()
 }
@@ -161,7 +161,7 @@ test "each unrolled copy is of the ant's sheet, and shows its back when the ant 
   expect faces.map(face => face.attribute("class"))
     == legs.map(leg => if leg.start.is_mirrored { "back" } else { "front" })
 
-  // The smallest copies are blank, which page.tests checks.
+  // The smallest copies are blank, which animation.tests checks.
   copies = select(shapes, ".name")
   if copies.is_empty() and faces[0].sheet_width() <= 5.001 { return }
   expect copies.map(sheet => sheet.text) == legs.map(leg => paper.names[leg.start.sheet])

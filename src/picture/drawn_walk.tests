@@ -4,8 +4,8 @@ import /src/paper { Edge, Paper }
 import /src/ruler { Width }
 import /src/samples { AntPlan, Gluing, PaperPlan, every_paper, scene_of, shuffled_paper }
 import /src/story_model { WalkStory, walk_story }
+import ./animation
 import ./geometry { Point }
-import ./page
 import ./viewer { Picture, Shape, faces_in, is_near, numbers_in, select }
 
 table View | mark: Str {
@@ -26,7 +26,7 @@ data Showing {
 }
 
 fn Showing.of(paper: Paper, plan: AntPlan, width: Width? = none) -> Showing {
-  picture = Picture.read(page.draw(scene_of(paper, plan), width).svg)
+  picture = Picture.read(animation.draw(scene_of(paper, plan), width).svg)
   var walk = model_walk(paper, plan)
   stops_short = walk.legs.size - 1 > 500
   walk.legs.truncate(501)

@@ -5,6 +5,7 @@ import /src/samples { AntPlan, PaperPlan, every_paper, scene_of, survey_scene_of
 import /src/scene { parse_survey }
 import /src/story_model { surface_lines }
 import /src/survey/survey_model { SmallReach, model_counts, model_rows }
+import ./animation
 import ./viewer { Picture, Shape, is_near, numbers_in, select }
 
 fn Shape.center(self) -> Point { @to_page.apply(0.0, 0.0) }
@@ -93,11 +94,11 @@ test "the map is still, and has the title, the sheets and the start" (
   expect select(shapes, "text")[..2].map(shape => shape.text) == [title, facts]
 
   // drawn_paper.tests checks the animation's seams and labels.
-  animation = Picture.read(page.draw(scene_of(paper, ant)).svg).still()
+  walk = Picture.read(animation.draw(scene_of(paper, ant)).svg).still()
   for part in ["#sheets .label text"]
       + List.filled_by(paper.names.size, sheet => "#sheets #sheet{sheet}") {
     expect select(shapes, part).map(shape => (shape.tag, shape.text))
-      == select(animation, part).map(shape => (shape.tag, shape.text))
+      == select(walk, part).map(shape => (shape.tag, shape.text))
   }
 
   names = select(shapes, "#sheets .name")
