@@ -79,9 +79,7 @@ fn panels(left: Extent, right: Extent) -> (Panel, Panel) {
 }
 
 fn sheets_view(scene: WalkScene, legs: [Leg], panel: Panel, timeline: Timeline) -> Html {
-  placements = sheets.placements(scene.rows, panel)
-  var view = frame(panel, "The sheets")
-  for sheet, placement in placements { view.add(sheets.labeled(scene.paper, sheet, placement)) }
+  var (view, placements) = page.sheets_panel(scene.paper, scene.rows, panel)
   view.add(trail.ghost(scene.ant, placements[scene.ant.sheet]))
   view.add(
     walk_on(scene.paper, legs, legs.map(leg => placements[leg.start.sheet]), :apart, timeline)

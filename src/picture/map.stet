@@ -6,7 +6,6 @@ import /src/survey/survey { Survey }
 import ./geometry { Panel, Point, number }
 import ./grid
 import ./page { frame, margin, page_width, panels_top, text_line }
-import ./sheets
 
 const style: Html = embed "map_style.html"
 
@@ -35,9 +34,7 @@ pub fn draw(survey: Survey) -> Text {
 }
 
 fn sheets_view(scene: SurveyScene, panel: Panel) -> Html {
-  placements = sheets.placements(scene.rows, panel)
-  var view = frame(panel, "The sheets")
-  for sheet, placement in placements { view.add(sheets.labeled(scene.paper, sheet, placement)) }
+  var (view, placements) = page.sheets_panel(scene.paper, scene.rows, panel)
   at = placements[scene.ant.sheet].locate(scene.ant.x.to_float(), scene.ant.y.to_float())
   view.add("<g transform='translate({at.text()})'>{start_cross()}</g>")
   view

@@ -3,7 +3,7 @@ import markup
 import /src/paper { Paper }
 import /src/report
 import /src/surface { surfaces_of }
-import ./geometry { Panel, number }
+import ./geometry { Panel, Placement, number }
 import ./sheets
 
 const style: Html = embed "style.html"
@@ -12,8 +12,9 @@ pub const page_width = 1200.0
 pub const margin = 24.0
 pub const panels_top = 126.0
 
-// A whole SVG, whose title names the piece that this sheet is in. The body may refer to the art.
-pub fn titled(paper: Paper, sheet: Size, art: Html, body: Html, height: F64) -> Text {
+// A whole SVG, whose title names the piece that this sheet is in. `definitions` has what the body
+// needs but isn't drawn where it stands, such as a style sheet or art to refer to.
+pub fn titled(paper: Paper, sheet: Size, definitions: Html, body: Html, height: F64) -> Text {
   surface = surfaces_of(paper).first_where(piece => piece.sheets.has(sheet))
     else panic("every sheet is in a piece")
   title = report.surface_title(paper, surface)
@@ -21,7 +22,7 @@ pub fn titled(paper: Paper, sheet: Size, art: Html, body: Html, height: F64) -> 
     <svg xmlns="http://www.w3.org/2000/svg" viewBox="0 0 {page_width} {number(height)}">
     <title>{title}</title>
     {style}<defs>
-    {art}{List.filled_by(paper.names.size, each => sheets.definition(paper, each))}</defs>
+    {definitions}{List.filled_by(paper.names.size, each => sheets.definition(paper, each))}</defs>
     <rect class="page" width="{page_width}" height="{number(height)}"/>
     {text_line(title, "title", 46.0, 28.0)}
     {text_line(report.surface_facts(surface), "quiet", 74.0, 16.0)}
@@ -30,6 +31,14 @@ pub fn titled(paper: Paper, sheet: Size, art: Html, body: Html, height: F64) -> 
 
     """
   page.xml()
+}
+
+// The panel of labeled sheets, and where each sheet is in it, for drawing on top.
+pub fn sheets_panel(paper: Paper, rows: [List<Size>], panel: Panel) -> (Html, List<Placement>) {
+  placements = sheets.placements(rows, panel)
+  var view = frame(panel, "The sheets")
+  for sheet, placement in placements { view.add(sheets.labeled(paper, sheet, placement)) }
+  (view, placements)
 }
 
 // A line at the left margin, which shrinks if it's too long for the page.
