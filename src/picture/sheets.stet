@@ -34,14 +34,14 @@ const seam_colors: [Str; 8] = [
 ]
 
 // All that tells one seam from another, apart from its label and whether it's twisted.
-data Look { color: Str, arrowheads: Int }
+data SeamLook { color: Str, arrowheads: Int }
 
 // Each time that the colors run out, the arrows get another head, up to three.
-fn look_of(seam: Seam) -> Look {
+fn look_of(seam: Seam) -> SeamLook {
   claim 1 <= result.arrowheads <= 3
   claim if seam.number < 8 { result.arrowheads == 1 }
 
-  Look {
+  SeamLook {
     color: seam_colors[seam.number % seam_colors.size],
     arrowheads: 1 + seam.number / seam_colors.size % 3,
   }
@@ -90,7 +90,7 @@ fn font_size(text: Str, largest: F64) -> Text {
 fn edge_art(paper: Paper, edge: Edge) -> Html {
   transform = edge_transform(edge.side)
   seam = paper.seam_at(edge) else return "<path class='free' transform='{transform}' d='M0 0H100'/>"
-  Look { color, arrowheads } = look_of(seam)
+  SeamLook { color, arrowheads } = look_of(seam)
   kind = if seam.is_twisted { "seam twisted" } else { "seam" }
   arrow = arrow_path(arrowheads, points_forward(edge, seam))
   """

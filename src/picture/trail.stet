@@ -5,7 +5,7 @@ import /src/square { Side }
 import /src/walk { Ending, Leg }
 import ./geometry { Placement, Point, art_size, number }
 import ./timeline { Timeline }
-import ./walkers { Look, Stint }
+import ./walkers { AntLook, Stint }
 
 // On a sheet with fewer pixels than this, the ant is drawn larger than life, so that it shows.
 const smallest_true_scale = 80.0
@@ -88,7 +88,7 @@ fn stint_on(
   (start, end) = timeline.span(index)
   (appears, vanishes) = (max(start - early, 0.0), min(end + late, timeline.length))
   Stint {
-    look: Look {
+    look: AntLook {
       class: handedness(leg.start),
       transform: "{placement.orientation()} {pose(leg.start, size)}",
     },

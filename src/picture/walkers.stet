@@ -5,11 +5,11 @@ import ./geometry { Point }
 import ./timeline { Timeline }
 
 // The class gives the ant its color, and the transform its heading, handedness and size.
-pub data Look { class: Literal, transform: Text }
+pub data AntLook { class: Literal, transform: Text }
 
 // The ant on one leg. Between two distances, it glides from `first` to `last`, inside any `clip`.
 pub data Stint {
-  look: Look,
+  look: AntLook,
   appears: F64,
   vanishes: F64,
   first: Point,
