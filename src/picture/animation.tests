@@ -1,23 +1,15 @@
 import /src/samples { AntPlan, PaperPlan, ant_at, scene_of }
 import /src/scene { Scene, parse_walk }
-import ./viewer { Picture, faces_in, select }
-
-// The text after each `opening`, up to the next `closing`.
-fn pieces_between(svg: Str, opening: Str, closing: Str) -> List<Text> {
-  svg.split_text(opening).list()[1..].map(piece => "{piece.cut_text(closing).0}")
-}
-
-fn numbers_in(text: Str) -> List<F64> {
-  text.words().map(word => word.to_float() else panic("not a number"))
-}
+import ./viewer { Picture, faces_in, numbers_in, select }
 
 test "the unrolled trail is drawn as one straight line, with the ant's slope" (
   paper_plan: PaperPlan,
   ant_plan: AntPlan,
 ) {
-  svg = draw(scene_of(paper_plan.build(), ant_plan)).svg
-  lines = pieces_between(try svg.cut_text("id=\"unrolled\"").1, "class='trail ", ">")
-    .map(tag => numbers_in(pieces_between(tag, "points='", "'")[0]))
+  shapes = Picture.read(draw(scene_of(paper_plan.build(), ant_plan)).svg).still()
+  lines =
+    select(shapes, "#unrolled polyline .trail").map(line => numbers_in(line.attribute("points")))
+  expect not lines.is_empty() and lines.all(line => line.size == 4)
   (run, rise) = (F64(ant_plan.run), F64(ant_plan.rise))
   for index, line in lines {
     if index > 0 {
@@ -39,8 +31,8 @@ test "both views color each leg by the ant's handedness" (
   scene = scene_of(paper_plan.build(), ant_plan)
   var walk = Walk.new(scene.ant)
   expected = walk.first_legs(scene.paper).map(leg => leg.start.is_mirrored)
-  expect pieces_between(draw(scene).svg, "class='trail ", "'").map(class => class == "mirrored")
-    == expected + expected
+  trail = select(Picture.read(draw(scene).svg).still(), "polyline .trail")
+  expect trail.map(line => line.attribute("class") == "trail mirrored") == expected + expected
 }
 
 test "the captions tell the same story as the command" (paper_plan: PaperPlan, ant_plan: AntPlan) {
