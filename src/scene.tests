@@ -32,9 +32,20 @@ test "what's written is what's read" (paper_plan: PaperPlan, ant_plan: AntPlan) 
   }
 }
 
+type Purpose = walk | survey
+
 // The lines follow one that declares sheet A.
-fn complaint(lines: Str) -> Text {
-  _ = parse_walk("sheets A\n{lines}") catch e { return "{e.line_number else 0}: {e.message}" }
+fn complaint(lines: Str, purpose: Purpose = :walk) -> Text {
+  text = "sheets A\n{lines}"
+  {
+    match purpose {
+      :walk => _ = parse_walk(text)
+      :survey => _ = parse_survey(text)
+    }
+  } catch e {
+    return "{e.line_number else 0}: {e.message}"
+  }
+
   "accepted"
 }
 
@@ -85,41 +96,36 @@ test "only a survey may leave out the slope" {
   expect complaint("ant A at 1/3 1/2").starts_with("2: can't read the ant")
 }
 
-fn survey_complaint(lines: Str) -> Text {
-  _ = parse_survey("sheets A\n{lines}") catch e { return "{e.line_number else 0}: {e.message}" }
-  "accepted"
-}
-
 test "a survey has the same complaints about a slope that's given" {
   ending = each("slope", "2", "slop 2", "slope 1 2", "slope 0/0", "slope up", "slope 1/{1 << 62}")
   line = "ant A at 1/2 1/2 {ending}"
-  expect survey_complaint(line) == complaint(line) and survey_complaint(line) != "accepted"
+  expect complaint(line, :survey) == complaint(line) and complaint(line, :survey) != "accepted"
 }
 
 test "and about a start that has no slope after it" {
   line = each("ant B at 1/2 1/2", "ant A on 1/2 1/2", "ant A at 1 1/2", "ant A at 1/2 0", "ant A")
-  expect survey_complaint(line) == complaint("{line} slope 1")
-    and survey_complaint(line) != "accepted"
+  expect complaint(line, :survey) == complaint("{line} slope 1")
+    and complaint(line, :survey) != "accepted"
 }
 
 // The last three are mistakes, and so is any but the blank and the comment if it comes twice.
-table Statement | plain: Str {
-  blank         | ""
-  comment       | "# a comment"
-  row           | "sheets C D # a row"
-  seam          | "glue A.right B.left"
-  twist         | "glue B.right A.left twist#"
-  second_ant    | "ant A at 1/2 1/2 slope 1"
-  no_such_edge  | "glue A.up B.top"
-  no_such_word  | "fold A"
+table SampleLine | plain: Str {
+  blank          | ""
+  comment        | "# a comment"
+  row            | "sheets C D # a row"
+  seam           | "glue A.right B.left"
+  twist          | "glue B.right A.left twist#"
+  second_ant     | "ant A at 1/2 1/2 slope 1"
+  no_such_edge   | "glue A.up B.top"
+  no_such_word   | "fold A"
 }
 
 // The spaces go before the line, between its words and after it.
-data Written { statement: Statement, spaces: [SpacePick?; 3], ending: LineEnding }
+data Written { sample: SampleLine, spaces: [SpacePick?; 3], ending: LineEnding }
 
 fn Written.text(self) -> Text {
   gaps = @spaces.map(pick => pick.map(each => space(each)))
-  "{gaps[0] else ""}{@statement.plain.replace(" ", gaps[1] else " ")}{gaps[2] else ""}"
+  "{gaps[0] else ""}{@sample.plain.replace(" ", gaps[1] else " ")}{gaps[2] else ""}"
 }
 
 // All that's understood of a description, or the complaint about it, for a walk and for a survey.
@@ -132,7 +138,7 @@ test "a description has the same meaning and line numbers, whatever its spaces a
 ) {
   var plain = "sheets A B\n", written = "sheets A B\n"
   for line in lines {
-    plain.add("{line.statement.plain}\n")
+    plain.add("{line.sample.plain}\n")
     written.add(line.text())
 
     // This keeps one line's CR apart from the next one's LF.
@@ -218,7 +224,7 @@ test "a well-written slope is accepted, or refused as too large" (rise: Numeral,
   if largest == 0 { return }
 
   line = "ant A at 1/2 1/2 slope {slope}"
-  expect complaint(line) == survey_complaint(line) == verdict_on([2, 2, largest])
+  expect complaint(line) == complaint(line, :survey) == verdict_on([2, 2, largest])
 }
 
 test "and so is a place inside the sheet" (top: Numeral, bottom: Numeral, is_first: Bool) {
@@ -227,13 +233,13 @@ test "and so is a place inside the sheet" (top: Numeral, bottom: Numeral, is_fir
   place = "{top.text()}/{bottom.text()}"
   line = if is_first { "ant A at {place} 1/2" } else { "ant A at 1/2 {place}" }
   expect complaint("{line} slope 1") == verdict_on([2, bottom.size()])
-  expect survey_complaint(line) == verdict_on([bottom.size()])
+  expect complaint(line, :survey) == verdict_on([bottom.size()])
 }
 
 test "the first numbers past the limit are too large, with either sign" {
   huge = "{each("", "+", "-")}{each("9223372036854775808", "9223372036854775809", "9".repeat(999))}"
   line = "ant A at 1/2 1/2 slope {each("{huge}", "{huge}/1", "0/{huge}", "{huge}/{huge}")}"
-  expect complaint(line) == survey_complaint(line) == too_large
+  expect complaint(line) == complaint(line, :survey) == too_large
 }
 
 test "a word that's badly written is called that, even if it has a huge number" {
