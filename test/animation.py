@@ -3,13 +3,11 @@
 # the style sheet makes each thing look as the legend says.
 import os
 import pathlib
-import shutil
 import subprocess
-import sys
 
-if not shutil.which("chromium"):
-    pathlib.Path(os.environ["SKIP_FILE"]).write_text("there's no chromium")
-    sys.exit(0)
+from chromium import check_in_page, skip_without_chromium
+
+skip_without_chromium()
 
 # Each is a description, how long its walk lasts at least, whether the path closes, and whether its
 # crossings are numbered.
@@ -82,13 +80,7 @@ document.body.textContent = `${problems.length} problems. ${problems.join(", ")}
 for description, seconds, closes, numbered in WALKS:
     command = [os.environ["PROGRAM"], "-", "-o", "walk.svg"]
     subprocess.run(command, input=description.encode(), check=True, capture_output=True)
-    svg = pathlib.Path("walk.svg").read_text("utf-8")
-    page = pathlib.Path("page.html").absolute()
     script = f"const seconds = {seconds}, closes = {str(closes).lower()}, numbered = {str(numbered).lower()};"
     script += f"onload = () => setTimeout(() => {{ {CHECK} }})"  # An SVG's clock starts after onload.
-    page.write_text(f"<meta charset=utf-8><body>{svg}<script>{script}</script>", "utf-8")
-    browser = ["chromium", "--headless", "--no-sandbox", "--user-data-dir=profile", "--dump-dom"]
-    browser.append("--virtual-time-budget=1000")
-    shown = subprocess.run(browser + [page.as_uri()], capture_output=True, timeout=120).stdout
-    if b"<body>0 problems." not in shown:
-        sys.exit(f"the picture is wrong for\n{description}\n{shown[:1000]}")
+    failure = f"the picture is wrong for\n{description}"
+    check_in_page("walk.svg", script, failure, "--virtual-time-budget=1000")

@@ -5,13 +5,12 @@
 import json
 import os
 import pathlib
-import shutil
 import subprocess
 import sys
 
-if not shutil.which("chromium"):
-    pathlib.Path(os.environ["SKIP_FILE"]).write_text("there's no chromium")
-    sys.exit(0)
+from chromium import skip_without_chromium
+
+skip_without_chromium()
 
 DOUGHNUT = "sheets A\nglue A.left A.right\nglue A.top A.bottom\nant A at 1/7 1/11 slope"
 

@@ -2,14 +2,11 @@
 # Shows maps in a browser, with its real fonts and line widths. Labels cover nothing, marks don't
 # overlap, and pointing at a mark finds its row.
 import os
-import pathlib
-import shutil
 import subprocess
-import sys
 
-if not shutil.which("chromium"):
-    pathlib.Path(os.environ["SKIP_FILE"]).write_text("there's no chromium")
-    sys.exit(0)
+from chromium import check_in_page, skip_without_chromium
+
+skip_without_chromium()
 
 # From this start, slopes have all three endings, and some come back mirrored.
 DESCRIPTION = """sheets A B
@@ -67,12 +64,5 @@ document.body.textContent = `${problems.size} problems. ${[...problems].join(", 
 for reach in [1, 5, 12, 50]:
     command = [os.environ["PROGRAM"], "-", "--survey", str(reach), "-o", "map.svg"]
     subprocess.run(command, input=DESCRIPTION.encode(), check=True, capture_output=True)
-    svg = pathlib.Path("map.svg").read_text("utf-8")
-    page = pathlib.Path("page.html").absolute()
     script = f"const reach = {reach}; onload = () => {{ {CHECK} }}"
-    page.write_text(f"<meta charset=utf-8><body>{svg}<script>{script}</script>", "utf-8")
-    browser = ["chromium", "--headless", "--no-sandbox", "--user-data-dir=profile", "--dump-dom"]
-    browser.append("--window-size=1200,1200")
-    shown = subprocess.run(browser + [page.as_uri()], capture_output=True, timeout=120).stdout
-    if b"<body>0 problems." not in shown:
-        sys.exit(f"the map of {reach} is wrong\n{shown[:1000]}")
+    check_in_page("map.svg", script, f"the map of {reach} is wrong", "--window-size=1200,1200")
