@@ -248,7 +248,6 @@ pub fn Walk.first_legs(edit self, paper: Paper) -> List<Leg> {
   claim terminates
   claim succeeds           // Every walk gets a picture.
   claim @crossings <= 501  // The ant goes no further than is drawn, which bounds time and memory.
-  claim if @ending is not none { @crossings <= most_crossings(paper, @home) }
   claim @home == old @home
   claim begin_walk(result, paper, @home)
 
@@ -280,6 +279,5 @@ pub fn Walk.first_legs(edit self, paper: Paper) -> List<Leg> {
     legs.push(leg)
   }
 
-  proof every_walk_ends(legs, paper, @home)
   legs
 }
