@@ -96,13 +96,13 @@ test "only a survey may leave out the slope" {
   expect complaint("ant A at 1/3 1/2").starts_with("2: can't read the ant")
 }
 
-test "a survey has the same complaints about a slope that's given" {
+test "a survey has a walk's complaints about a slope that's given" {
   ending = each("slope", "2", "slop 2", "slope 1 2", "slope 0/0", "slope up", "slope 1/{1 << 62}")
   line = "ant A at 1/2 1/2 {ending}"
   expect complaint(line, :survey) == complaint(line) and complaint(line, :survey) != "accepted"
 }
 
-test "and about a start that has no slope after it" {
+test "a survey has a walk's complaints about a start that has no slope after it" {
   line = each("ant B at 1/2 1/2", "ant A on 1/2 1/2", "ant A at 1 1/2", "ant A at 1/2 0", "ant A")
   expect complaint(line, :survey) == complaint("{line} slope 1")
     and complaint(line, :survey) != "accepted"
@@ -227,7 +227,11 @@ test "a well-written slope is accepted, or refused as too large" (rise: Numeral,
   expect complaint(line) == complaint(line, :survey) == verdict_on([2, 2, largest])
 }
 
-test "and so is a place inside the sheet" (top: Numeral, bottom: Numeral, is_first: Bool) {
+test "a well-written place inside the sheet is accepted, or refused as too large" (
+  top: Numeral,
+  bottom: Numeral,
+  is_first: Bool,
+) {
   if top.sign is :minus or bottom.sign is :minus or not 0 < top.size() < bottom.size() { return }
 
   place = "{top.text()}/{bottom.text()}"

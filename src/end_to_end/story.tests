@@ -5,7 +5,7 @@ import /src/main { band, band_example, check_output, cube_example, doughnut, wit
 const goes_on = "The walk goes on: only its first 500 crossings are drawn."
 const notice = "ant: the picture shows only the first 500 crossings\n"
 
-test "a walk around a one-sided band" with scenarios {
+test "the story of a walk around a one-sided band" with scenarios {
   story = """
     The paper is a one-sided band (Möbius strip).
     It is one-sided, with 1 rim and Euler characteristic 0 (2 vertices - 3 edges + 1 face).
@@ -43,7 +43,7 @@ test "a mirrored ant stays mirrored over a plain seam, and passes its starting p
   _ = check_output(description, "-", story)
 }
 
-test "a stop at a free edge, on one of two pieces" with scenarios {
+test "the story of a stop at a free edge, on one of two pieces" with scenarios {
   description = "sheets A B\nglue B.right B.left twist\nant B at 1/2 1/2 slope 1/2"
   story = """
     The piece with sheet A is a disc.
@@ -61,7 +61,7 @@ test "a stop at a free edge, on one of two pieces" with scenarios {
   _ = check_output(description, "-", story)
 }
 
-test "a stop at a corner" with scenarios {
+test "the story of a stop at a corner" with scenarios {
   input = "sheets A\nglue A.left A.top\nant A at 1/2 1/2 slope 1/-1"
   ending = "The ant stops at the top left corner of A, where 90° of paper meet: it has hit two"
     + " edges at once, so there's no single seam to cross.\nIt crossed no seams.\n"

@@ -136,7 +136,7 @@ test "each number is beside its crossing, and covers nothing" (paper: PaperPlan,
 }
 
 // On these walks, many crossings share a point or fall on an arrow.
-test "so it is on every gluing of one sheet" {
+test "each number is beside its crossing and covers nothing, on every gluing of one sheet" {
   (rise, run) = each((0, 1), (1, -1), (2, 1))
   y = each((1, 1), (1, 5))
   for paper in every_paper(1) {
@@ -144,7 +144,7 @@ test "so it is on every gluing of one sheet" {
   }
 }
 
-test "so it is beside arrows of two and three heads" {
+test "each number is beside its crossing and covers nothing, with arrows of two and three heads" {
   paper = shuffled_paper(10, 20, u32(each(0..20)))
   ant = AntPlan { sheet_pick: 0, x: (1, 2), y: each((1, 1), (2, 3)), rise: 0, run: 1 }
   check_numbers(scene_of(paper, ant))

@@ -73,7 +73,7 @@ test "each slope has one mark, which tells its row" (
 }
 
 // From this point, the ant often hits a corner or comes back mirrored.
-test "so it does on every gluing of one sheet" {
+test "each slope's mark tells its row, on every gluing of one sheet" {
   for paper in every_paper(1) {
     check_marks(paper, AntPlan { sheet_pick: 0, x: (1, 3), y: (1, 1), rise: 0, run: 1 }, 3)
   }

@@ -1,4 +1,4 @@
-test "each of the ticket's forms" {
+test "a length is written as a whole number, a fraction, a root or a multiple of a root" {
   expect "{Length.new(2, 1, 1)}" == "2"
   expect "{Length.new(3, 6, 1)}" == "1/2"
   expect "{Length.new(7, 7, 13)}" == "√13"

@@ -5,7 +5,7 @@ test "the eight simplest slopes go counterclockwise from 0/1" {
     == "0/1 1/1 1/0 1/-1 0/-1 -1/-1 -1/0 -1/1"
 }
 
-test "there are as many slopes as the ticket counts" {
+test "a survey has 16 slopes at a reach of 2, and more as it grows, up to 6,192 at 50" {
   (reach, count) = each((2, 16), (3, 32), (4, 48), (5, 80), (50, 6192))
   expect slopes_within(reach).size == count
 }
