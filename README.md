@@ -1,13 +1,26 @@
 # Ant on Twisted Paper
 
-Follows a lopsided ant straight across square sheets with glued edges. It names the surface, and
-tells where the ant reappears, when it's mirrored and whether its path closes. With `-o`, it also
-writes an animated SVG of the sheets beside an unrolled view, which plays in a web browser.
-With `--mm`, it gives the places in millimeters, to rule the trail on real paper.
-With `--survey`, it tries many slopes from one starting point, and maps how they end.
+This program is for a geometry teacher who wants to show a class what it's like to live on a tube, a
+doughnut or a one-sided band. You describe some square sheets of paper, say which edges are glued
+together, and put a lopsided ant on one of them. The program names the surface and follows the ant
+straight across it. It tells you where the ant reappears, when it comes back mirrored and whether its
+path closes, and it can draw the walk as an animation.
+
+## Your first walk
+
+The file examples/band.txt describes one sheet, whose right edge is glued to its left with a twist:
+
+    # Down the middle of a one-sided band. After one lap the ant is back, but mirrored.
+    sheets A
+    glue A.right A.left twist
+    ant A at 1/3 1/2 slope 0
+
+From the top of this project, build the program and run it on that file:
 
     stet build
     tmp/main examples/band.txt -o band.svg
+
+It prints the story of the walk:
 
 ```
 The paper is a one-sided band (Möbius strip).
@@ -22,39 +35,30 @@ The path closes: position, heading and handedness all repeat.
 It crossed 2 seams, 2 with a twist. That's even, so it isn't mirrored.
 ```
 
-examples/ also has a tube, a doughnut, a Klein bottle, a cube and a walk into a corner.
+It also saves band.svg. Open that in a web browser to watch the ant cross the sheet, beside an unrolled
+view where its trail is one straight line. If you leave out `-o band.svg`, you get just the story.
+
+The folder examples/ also has a tube, a doughnut, a Klein bottle, a cube and a walk into a corner.
 
 ## Describing the paper
 
-    sheets A B                  # Each sheets line is one row of the picture.
-    glue A.right B.left
-    glue B.right A.left twist
-    ant A at 1/2 1/3 slope 1/9
+A description has three kinds of line, as the band's does. A `#` begins a comment.
 
-- **Edges** are `left`, `right`, `top` and `bottom`, and any two can be glued. A plain seam joins
-  front to front. A `twist` joins front to back, and mirrors the ant. Other edges are free.
-- **Places** are fractions of a side, from the left and from the bottom. The ant starts inside a sheet.
-- **The slope** is a whole number such as `2`, or rise/run. The signs give the direction: `-2/3` is
-  down and to the right, `2/-3` is up and to the left, and `1/0` is straight up.
-- **A number** past 2^63 - 1, of either sign, is refused as too large to follow exactly.
-- **A line** ends at LF, CR LF, a lone CR, U+000B, U+000C, U+0085, U+2028 or U+2029, in any mix, and so
-  does its comment. Line numbers count each ending once.
-- **Pasted spaces** count as plain ones: U+00A0, U+1680, U+2000 to U+200A, U+202F, U+205F and U+3000.
-- **Characters that take no room** are refused outside a comment, with their line and code: U+00AD,
-  U+200B, U+2060 and U+FEFF. A byte order mark at the very start is skipped.
-- **Other unseen characters,** such as the joiner in an emoji, count as part of a word, if they aren't
-  control characters. So one can still be a sheet's whole name, or make two names look alike.
+- **`sheets A`** names the sheets. One line can name several, as in `sheets A B`, and each such line
+  is one row of the picture.
+- **`glue A.right A.left twist`** joins two edges in a seam. The edges are `left`, `right`, `top` and
+  `bottom`, and any two can be glued. A plain seam joins front to front. A `twist` joins front to
+  back, and mirrors the ant. Edges that aren't glued are free.
+- **`ant A at 1/3 1/2 slope 0`** places the ant, which has to start inside a sheet. Places are
+  fractions of a side, from the left and from the bottom. The slope is a whole number such as `2`, or
+  rise/run. Its signs give the direction: `-2/3` is down and to the right, `2/-3` is up and to the
+  left, and `1/0` is straight up.
 
-Give `-` as the file to read standard input. The exit code is 0 however the walk ends, 1 for a
-mistake in the description, and 2 for a wrong option or a file that can't be read or written.
-
-`-o` only replaces a file that's empty or begins with `<svg`, as these pictures do, and never one that
-has a description in it. Otherwise nothing is printed or saved, and the exit code is 2. A picture can
-also go to standard output, standard error, a pipe or a device.
-
-The story has no length limit, and takes little memory. The picture is saved before it's told.
+The ant walks until its path closes, or it meets a corner or a free edge.
 
 ## The picture
+
+With `-o FILE`, the program saves an animated SVG of the sheets beside the unrolled view.
 
 A walk of at most 500 crossings is drawn whole, with its ending. A longer one is drawn through its
 first 500 crossings and on to the next edge, with no ending. The picture then says that the walk
@@ -64,29 +68,15 @@ Each seam has a look of its own: one of 8 colors, and one, two or three arrowhea
 8 seams have just one arrowhead. Past 24 seams the looks repeat, so go by the label beside each edge.
 Dashes mean a twist.
 
-Each crossing's number is set beside it, and covers no other number, arrow or label. Numbers that
-share a point are side by side, in order. A view leaves out all of its numbers if:
-- the walk has more than 24 crossings,
-- its sheets are less than 45 pixels wide, on a page of 1,200, or
-- no clear spot is found for one of them. The spot has to be nearer to its own crossing than to any
-  other, and the number, or the middle of its row, within 36 pixels of it. That can fail where
-  crossings are less than about 30 pixels apart, as in a corner, or several share a point on a small
-  sheet.
-
-In the unrolled view, copies that are less than 5 pixels wide are left blank, with no name, edges or
-faint ant. That takes a walk of more than 80 crossings.
-
-Long walks and large papers still play less smoothly than short ones, since the browser redraws the
-trail and the sheets in every frame. In Chromium without a GPU, on a machine that plays a doughnut's 51
-crossings at 60 frames a second, 251 get about 55 and 499 about 30. A walk of 500 crossings gets about
-24 on a paper of 500 sheets, and 4 on one of 5,000.
-
 ## On real paper
+
+With `--mm N`, for N from 1 to 1000, each sheet is N millimeters wide, so that you can rule the trail
+on real paper. Every place in the story, and in the picture's captions, is then a distance from the
+sheet's left or bottom.
 
     tmp/main examples/tube.txt --mm 200
 
-`--mm N`, for N from 1 to 1000, says that each sheet is N millimeters wide. Every place in the story,
-and in the picture's captions, is then a distance from the sheet's left or bottom:
+These three lines are only part of what that prints:
 
 ```
 Each sheet is 200 mm wide.
@@ -102,10 +92,13 @@ The ant starts on A at (50 mm, 40 mm), with slope 1/4.
 
 ## Surveying the slopes
 
+With `--survey N`, for N from 1 to 50, the program tries many slopes from one starting point. It takes
+every rise/run that has no common factor and has both numbers between -N and N. They go
+counterclockwise from `0/1`, and each is followed to its end.
+
     tmp/main examples/klein.txt --survey 3 -o map.svg
 
-`--survey N`, for N from 1 to 50, tries every rise/run that has no common factor and has both numbers
-between -N and N. They go counterclockwise from `0/1`, and each is followed to its end:
+This is only part of what that prints. It leaves out the surface's name and facts, and 30 of the rows:
 
 ```
 The ant starts on A at (1/4, 1/3), with each of 32 slopes.
@@ -129,12 +122,11 @@ mark, `run` to the right and `rise` up: a green disc if its path closes, an oran
 corner and a blue square for a free edge, with a ring if it comes back mirrored. Pointing at a mark
 shows its row. Up to N = 5, each mark is labeled with its slope.
 
-## What's proved, and what's tested
+## What's proved
 
 A *leg* is one straight stretch of the walk, across one sheet. The proofs are about exact values, such
-as legs, places and counts. Turning those into words and pixels is only tested.
+as legs, places and counts, and they hold for every paper and every ant.
 
-Proved, for every paper and every ant:
 - **Moving.** The ant moves exactly along its slope, and reappears on the glued edge at exactly the
   same fraction of the way along, or one minus that.
 - **Mirroring.** It's mirrored exactly when it has crossed an odd number of twisted seams, and those
@@ -144,39 +136,53 @@ Proved, for every paper and every ant:
   none is made up.
 - **Stopping.** Otherwise the ant walks on to an edge. It stops there if that's a corner or a free
   edge, and crosses if it isn't.
-- **Every walk ends.** That it takes at most 8 × sheets × (|rise| + |run|) crossings is only tested.
+- **Ending.** Every walk ends.
 - **The legs for the picture** are the beginning of the story's walk, in order and with none left out.
   They reach the ending if the walk has at most 500 crossings, and otherwise stop at the edge after
-  the 500th. That the picture then says so, and shows no ending, is only tested.
+  the 500th.
 - **Unrolling.** In exact fractions, the whole trail lies on one straight line, with no jump or bend.
 - **Seams' looks.** On a paper of up to 24 seams, two glued edges are given the same color and number
   of arrowheads exactly when they're glued to each other.
 - **The surface's facts.** Each sheet is in one piece, with just the sheets that seams connect it to.
   A piece is one-sided exactly when paint could spread from its first sheet's front to its back. Its
   vertices, edges and rims are those that the glue makes, each counted once.
-- **The surface's name.** A piece gets the textbook's name for a surface with its sidedness, rims and
-  Euler characteristic. That every piece has such a name, and keeps it however it's cut into sheets,
-  is the classification of surfaces, which is only tested here.
+- **The surface's name.** If the textbook has a name for a surface with a piece's sidedness, rims and
+  Euler characteristic, the piece gets that name.
 - **A survey** has each of its slopes exactly once. Each row agrees with that slope's own walk on how
   and where it ends, whether it ends mirrored, its number of crossings, and when it first comes back
   mirrored. If the description is accepted, the survey is refused exactly when one of its slopes is
-  too large. That the rows go counterclockwise is only tested, for every N.
+  too large.
 - **A row's length** is exactly the sum of its legs' lengths, in lowest terms and with no square factor
   under the root. The shortest length is a closed path's, no closed path in the survey is shorter, and
-  the ties are just the closed paths of that length. The summary's counts are only tested.
+  the ties are just the closed paths of that length.
 - **A distance in millimeters** is exactly its place times the width. So a place that's clear of the
   corners stays clear of them, and two marks that are measured from opposite ends of a seam add up to
   the width.
 - **The description.** No text makes the parser crash, and an ant that it accepts starts unmirrored,
-  inside one of the sheets. That a good description is accepted, and gives the paper and the ant that
-  were written, is only tested. A whole number is read exactly if it's within 2^63 - 1 of zero, and a
-  larger one is never taken for a badly written one. The message that follows is only tested.
-- **Files.** Before a file is replaced, it has been read and found to be empty or to begin with `<svg`,
-  and a check has found no description in it. That check is only tested, and so is telling a file that
-  would be replaced from a stream or a new name. What another program writes there between the check
-  and the save isn't noticed.
+  inside one of the sheets. A whole number is read exactly if it's within 2^63 - 1 of zero, and a
+  larger one is never taken for a badly written one.
+- **Files.** A picture is only saved after a check has found no description in its file. If a second
+  check says that saving would replace the file, the file has also been read, and found to be empty or
+  to begin with `<svg`.
 
-Tested:
+Indexes and overflow are checked at run time wherever they aren't proved safe. Working out one leg is
+proved never to panic. The proofs assume that memory doesn't run out.
+
+## What's only tested
+
+The proofs stop short of these things, which are only tested:
+- The exact values are turned into the right words and pixels.
+- A walk takes at most 8 × sheets × (|rise| + |run|) crossings.
+- A picture that stops short says so, and shows no ending.
+- Every piece has a textbook name, and keeps it however it's cut into sheets. That's the
+  classification of surfaces.
+- A survey's rows go counterclockwise, which is tried for every N, and its summary's counts are right.
+- A good description is accepted, and gives the paper and the ant that were written.
+- Each mistake, such as a number that's too large, gets the right message and exit code.
+- The two checks before a save are right. One finds a description in a file, and the other tells a
+  file that would be replaced from a stream or a new name.
+
+The tests work in these ways:
 - Whole walks and surfaces agree with slow, independent models, on generated papers and on every
   gluing of one sheet. Surfaces also do on every gluing of two.
 - The printed story is compared, line for line, with one that those models tell.
@@ -189,7 +195,7 @@ Tested:
 - Chromium plays three walks, and checks that dashes and colors mean what the legend says, and that
   with real fonts the numbers miss the labels.
 - In Chromium, a frame of 499 crossings takes the page's thread at most 6 times the work of one of 51.
-  The frame rates above were measured by hand.
+  The frame rates below were measured by hand.
 - A survey's listing is compared, line for line, with the models' up to N = 5. At N = 50, one row in
   43 is compared with the story that its slope gets alone.
 - The map is read back, and its marks, rings, labels and counts match the models. Chromium checks that
@@ -197,7 +203,47 @@ Tested:
 - Generated descriptions mean the same, with the same line numbers, in any mix of the spaces and line
   endings. Each character that takes no room is tried at every position of a description.
 - `-o` is tried on generated files, and through links, pipes and redirected streams.
-- The messages for mistakes, and the exit codes.
 
-Indexes and overflow are checked at run time wherever they aren't proved safe. Working out one leg is
-proved never to panic. The proofs assume that memory doesn't run out.
+## Fine points and limits
+
+### Files and exit codes
+
+Give `-` as the file to read standard input. The exit code is 0 however the walk ends, 1 for a
+mistake in the description, and 2 for a wrong option or a file that can't be read or written.
+
+`-o` only replaces a file that's empty or begins with `<svg`, as these pictures do, and never one that
+has a description in it. Otherwise nothing is printed or saved, and the exit code is 2. A picture can
+also go to standard output, standard error, a pipe or a device. The program doesn't notice what another
+program writes to the file between its check and its save.
+
+The story has no length limit, and takes little memory. The picture is saved before it's told.
+
+### Numbers, spaces and line endings in a description
+
+- **A number** past 2^63 - 1, of either sign, is refused as too large to follow exactly.
+- **A line** ends at LF, CR LF, a lone CR, U+000B, U+000C, U+0085, U+2028 or U+2029, in any mix, and so
+  does its comment. Line numbers count each ending once.
+- **Pasted spaces** count as plain ones: U+00A0, U+1680, U+2000 to U+200A, U+202F, U+205F and U+3000.
+- **Characters that take no room** are refused outside a comment, with their line and code: U+00AD,
+  U+200B, U+2060 and U+FEFF. A byte order mark at the very start is skipped.
+- **Other unseen characters,** such as the joiner in an emoji, count as part of a word, if they aren't
+  control characters. So one can still be a sheet's whole name, or make two names look alike.
+
+### Crowded and long pictures
+
+Each crossing's number is set beside it, and covers no other number, arrow or label. Numbers that
+share a point are side by side, in order. A view leaves out all of its numbers if:
+- the walk has more than 24 crossings,
+- its sheets are less than 45 pixels wide, on a page of 1,200, or
+- no clear spot is found for one of them. The spot has to be nearer to its own crossing than to any
+  other, and the number, or the middle of its row, within 36 pixels of it. That can fail where
+  crossings are less than about 30 pixels apart, as in a corner, or several share a point on a small
+  sheet.
+
+In the unrolled view, copies that are less than 5 pixels wide are left blank, with no name, edges or
+faint ant. That takes a walk of more than 80 crossings.
+
+Long walks and large papers play less smoothly than short ones, since the browser redraws the
+trail and the sheets in every frame. In Chromium without a GPU, on a machine that plays a doughnut's 51
+crossings at 60 frames a second, 251 get about 55 and 499 about 30. A walk of 500 crossings gets about
+24 on a paper of 500 sheets, and 4 on one of 5,000.
