@@ -7,7 +7,7 @@ import ./picture/map
 import ./report
 import ./ruler { Width, largest_width }
 import ./saving { WouldOverwrite, save_picture }
-import ./scene { WalkScene, SceneError }
+import ./scene { SceneError, WalkScene }
 import ./survey/listing
 import ./survey/slopes { Reach, largest_reach }
 import ./survey/survey { Survey, TooLarge }
